@@ -1,0 +1,43 @@
+// Rectangles of squares, which serve for both the picture's pixels and the maze's cells.
+
+// A square is known by its number. They're numbered from 0, in reading order.
+pub data Grid { width: Size, height: Size } where width > 0 and height > 0
+
+pub table Side | dx: Int | dy: Int {
+  north        | 0       | -1
+  east         | 1       | 0
+  south        | 0       | 1
+  west         | -1      | 0
+}
+
+pub fn Grid.size(self) -> Size { @width * @height }
+
+pub fn Grid.x(self, square: Int) -> Int { square % @width }
+
+pub fn Grid.y(self, square: Int) -> Int { square / @width }
+
+pub fn Grid.at(self, x: Int, y: Int) -> Int { y * @width + x }
+
+// Returns the next square on that side, or none at the border.
+pub fn Grid.beside(self, square: Int, side: Side) -> Int? {
+  x = @x(square) + side.dx
+  y = @y(square) + side.dy
+  if 0 <= x < @width and 0 <= y < @height { @at(x, y) } else { none }
+}
+
+// Returns the grid as lines of text, with one symbol for each square.
+pub fn Grid.draw(self, symbol: fn(Int) -> Char) -> Text {
+  var text = ""
+  for y in 0..@height {
+    for x in 0..@width { text.push_char(symbol(@at(x, y))) }
+    text.add("\n")
+  }
+
+  text
+}
+
+test "a row's end isn't beside the next row's start" {
+  grid = Grid { width: 3, height: 2 }
+  expect Side.all.map(side => grid.beside(2, side)) == [none, none, 5, 1]
+  expect Side.all.map(side => grid.beside(3, side)) == [0, 4, none, none]
+}

@@ -1,0 +1,52 @@
+// The hidden picture. Each of its pixels becomes two by two cells of the maze.
+import ./grid { Grid }
+
+const dark_symbols = "#Xx*@1█"
+const light_symbols = ". 0"
+
+pub type Picture { pub readonly pixels: Grid, pub readonly is_dark: List<Bool> }
+
+pub type PictureError = not_text | unknown_symbol(line: Int, column: Int) | nothing_dark
+
+pub fn PictureError.message(self) -> Text {
+  match self {
+    :not_text => "the picture isn't UTF-8 text"
+    :unknown_symbol(line, column) => "line {line}, column {column}: use # for dark and . for light"
+    :nothing_dark => "the picture has nothing dark in it"
+  }
+}
+
+// Reads one row of pixels from each line. Short lines are light to the end of the longest.
+pub fn parse(input: [u8]) -> Picture {
+  text = input.utf8() else fail PictureError.not_text
+  rows = text.trim_prefix("\u{feff}").lines().map(line => line.char_list())
+  var width = 0, dark = List<(Int, Int)>()
+  for y, row in rows {
+    width = max(width, row.size)
+    for x, symbol in row {
+      if dark_symbols.chars.has(symbol) {
+        dark.push((x, y))
+      } else if not light_symbols.chars.has(symbol) {
+        fail PictureError.unknown_symbol(y + 1, x + 1)
+      }
+    }
+  }
+
+  if dark.is_empty() { fail PictureError.nothing_dark }
+
+  pixels = Grid { width, height: rows.size }
+  var is_dark = List.filled(pixels.size(), false)
+  for (x, y) in dark { is_dark[pixels.at(x, y)] = true }
+
+  Picture { pixels, is_dark }
+}
+
+// The maze's grid, which has twice the picture's resolution.
+pub fn Picture.cells(self) -> Grid {
+  Grid { width: 2 * @pixels.width, height: 2 * @pixels.height }
+}
+
+pub fn Picture.is_dark_cell(self, cell: Int) -> Bool {
+  cells = @cells()
+  @is_dark[@pixels.at(cells.x(cell) / 2, cells.y(cell) / 2)]
+}

@@ -1,0 +1,28 @@
+fn doubled(text: Str) -> Text {
+  picture = parse(text)
+  picture.cells().draw(cell => if picture.is_dark_cell(cell) { '#' } else { '.' })
+}
+
+test "each pixel becomes two by two cells" {
+  expect doubled("#..\n.##\n") == "##....\n##....\n..####\n..####\n"
+}
+
+test "short and empty lines are light to the end" {
+  expect doubled("#\n\n #") == doubled("#.\n..\n.#\n")
+}
+
+test "other usual symbols, a byte-order mark and CR LF are understood" {
+  expect doubled("\u{feff}Xx*@\r\n1█0 \r\n") == doubled("####\n##..\n")
+}
+
+test "a mistake is refused, and its column counts characters" {
+  expect parse("##\n█.?") fails PictureError.unknown_symbol(2, 3)
+  expect parse("\t#") fails PictureError.unknown_symbol(1, 1)
+  expect parse([0xff]) fails PictureError.not_text
+  expect parse(each("", "\n", ". .\n")) fails PictureError.nothing_dark
+}
+
+test "any bytes are either refused or a picture with something dark" (input: List<u8>) {
+  picture = parse(input) catch _ { return }
+  expect picture.is_dark.has(true)
+}
