@@ -10,6 +10,15 @@ pub table Side | dx: Int | dy: Int {
   west         | -1      | 0
 }
 
+pub fn Side.opposite(self) -> Side {
+  match self {
+    :north => :south
+    :east => :west
+    :south => :north
+    :west => :east
+  }
+}
+
 pub fn Grid.size(self) -> Size { @width * @height }
 
 pub fn Grid.x(self, square: Int) -> Int { square % @width }
@@ -23,6 +32,20 @@ pub fn Grid.beside(self, square: Int, side: Side) -> Int? {
   x = @x(square) + side.dx
   y = @y(square) + side.dy
   if 0 <= x < @width and 0 <= y < @height { @at(x, y) } else { none }
+}
+
+// The number of steps between two squares, if nothing is in the way.
+pub fn Grid.distance(self, a: Int, b: Int) -> Int { (@x(a) - @x(b)).abs() + (@y(a) - @y(b)).abs() }
+
+// Returns the squares in a straight line from this one to the border, leaving out this one.
+pub fn Grid.line_to_border(self, square: Int, side: Side) -> List<Int> {
+  var line = List<Int>(), here = square
+  while @beside(here, side) is some(next) {
+    line.push(next)
+    here = next
+  }
+
+  line
 }
 
 // Returns the grid as lines of text, with one symbol for each square.

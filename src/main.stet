@@ -1,19 +1,24 @@
 // picture-maze PICTURE
 import cli
 import io
+import random
 import system
 import ./picture { PictureError }
+import ./preview
+import ./route
 
 // Makes a maze whose solution draws a picture.
 data Options {
   picture: cli.FileOrDash,  // a text file with # for dark and . for light, or - for standard input
+  seed: Int = 1,            // each number gives its own maze
 }
 
-Options is cli.Cli { picture as "PICTURE" }
+Options is cli.Cli { picture as "PICTURE", seed as "--seed N" }
 
 fn run(options: Options) {
   hidden = picture.parse(io.reader_or_stdin(options.picture.path()).read_all())
-  io.write_stdout(hidden.cells().draw(cell => if hidden.is_dark_cell(cell) { '#' } else { '.' }))
+  var rng = random.new(options.seed)
+  io.write_stdout(preview.of(hidden, route.wind(hidden, edit rng)).text())
 }
 
 fn report(exit_code: u8, message: Str) -> u8 {

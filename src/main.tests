@@ -1,6 +1,16 @@
 // These tests run the real main on a simulated machine.
 import server/scenarios { CommandResult, run_command }
 
+const dot_preview = """
+  ..##
+  ..##
+
+  Maze: 4 by 2 cells
+  Dark cells on the route (#): 4
+  Light cells on the route (+): 0
+
+  """
+
 fn with_tool(scene: fn()) {
   scenarios.run(main, autostart: false, files: [("dot.txt", ".#\n")], scene)
 }
@@ -11,7 +21,7 @@ fn refusal(exit_code: u8, message: Str) -> CommandResult {
 
 test "the picture comes from a file or from standard input" with scenarios {
   with_tool(() => {
-    expect run_command("dot.txt") == CommandResult { stdout: "..##\n..##\n" }
+    expect run_command("dot.txt") == CommandResult { stdout: dot_preview }
     expect run_command("-", input: ".#") == run_command("dot.txt")
   })
 }

@@ -1,5 +1,5 @@
 // The hidden picture. Each of its pixels becomes two by two cells of the maze.
-import ./grid { Grid }
+import ./grid { Grid, Side }
 
 const dark_symbols = "#Xx*@1█"
 const light_symbols = ". 0"
@@ -49,4 +49,17 @@ pub fn Picture.cells(self) -> Grid {
 pub fn Picture.is_dark_cell(self, cell: Int) -> Bool {
   cells = @cells()
   @is_dark[@pixels.at(cells.x(cell) / 2, cells.y(cell) / 2)]
+}
+
+// Returns the two cells of a pixel that lie along one of its sides.
+pub fn Picture.cells_along(self, pixel: Int, side: Side) -> (Int, Int) {
+  cells = @cells()
+  north_west = cells.at(2 * @pixels.x(pixel), 2 * @pixels.y(pixel))
+  south_west = north_west + cells.width
+  match side {
+    :north => (north_west, north_west + 1)
+    :east => (north_west + 1, south_west + 1)
+    :south => (south_west, south_west + 1)
+    :west => (north_west, south_west)
+  }
 }

@@ -2,7 +2,6 @@
 # Runs the built program, $PROGRAM, in an empty folder.
 set -eu
 
-printf '.#\n' > dot.txt
-printf '..##\n..##\n' > expected
-"$PROGRAM" dot.txt > out
-diff expected out
+printf '#.#\n' > dots.txt
+"$PROGRAM" dots.txt > out
+grep -qF 'Dark cells on the route (#): 8' out

@@ -1,0 +1,36 @@
+import ./picture
+import ./samples { Noise }
+
+fn route_for(hidden: Picture, seed: Int) -> Route {
+  var rng = random.new(seed)
+  wind(hidden, edit rng)
+}
+
+fn light_cells(text: Str, seed: Int) -> Int {
+  hidden = picture.parse(text)
+  route_for(hidden, seed).cells.count(cell => not hidden.is_dark_cell(cell))
+}
+
+test "the route walks from border to border, through every dark cell once" (
+  noise: Noise,
+  seed: Int,
+) {
+  hidden = noise.picture()
+  grid = hidden.cells()
+  Route { cells, entrance, exit } = route_for(hidden, seed)
+  expect grid.beside(cells[0], entrance) is none
+  expect grid.beside(cells[cells.size - 1], exit) is none
+  for i in 1..cells.size { expect grid.distance(cells[i - 1], cells[i]) == 1 }
+
+  visited = Set.of(cells)
+  expect visited.size == cells.size
+  for cell in 0..grid.size() { expect visited.has(cell) or not hidden.is_dark_cell(cell) }
+}
+
+test "one patch that touches the border needs no light cells" {
+  expect light_cells(each("#", "##\n##", ".#.\n###\n.#.", "###\n#.#\n###"), each(0..5)) == 0
+}
+
+test "the way to the border is the shortest" {
+  expect light_cells(".....\n.....\n.#...\n.....\n.....", each(0..5)) == 4
+}
