@@ -46,7 +46,16 @@ pub fn Picture.cells(self) -> Grid {
   Grid { width: 2 * @pixels.width, height: 2 * @pixels.height }
 }
 
+// Whether a cell of the maze lies in a dark pixel.
+pub spec fn Picture.darkens(self, cell: Int) -> Bool {
+  row = cell / (2 * @pixels.width)
+  column = cell % (2 * @pixels.width)
+  @is_dark.get(row / 2 * @pixels.width + column / 2) == true
+}
+
 pub fn Picture.is_dark_cell(self, cell: Int) -> Bool {
+  claim result == @darkens(cell)
+
   cells = @cells()
   @is_dark[@pixels.at(cells.x(cell) / 2, cells.y(cell) / 2)]
 }

@@ -1,0 +1,127 @@
+// The maze itself. Only this module can open a passage, so the rules about its solution are here.
+import ./grid { Grid }
+import ./picture { Picture }
+import ./route { Route }
+
+// Each cell has at most one passage that leads back toward the entrance, and `came_from` says where
+// it goes. There are no other passages, which is why there can't be a second way to any cell.
+pub type Maze { pub readonly grid: Grid, pub readonly route: Route, came_from: List<Int?> }
+  claim is_laid(@route.cells, @came_from)
+
+spec fn is_laid(cells: [Int], came_from: [Int?]) -> Bool {
+  cells.size > 0
+    and (every cell in cells { 0 <= cell < came_from.size })
+    and came_from[cells[0]] is none
+    and every i in 1..cells.size { came_from[cells[i]] == cells[i - 1] }
+}
+
+// Makes a maze whose only passage is the route. Returns none unless the route goes a step at a time
+// from border to border, through every dark cell, and never repeats a cell.
+pub fn Maze.new(picture: Picture, route: Route) -> Maze? {
+  claim if result is some(maze) { maze.route == route and maze.grid == picture.cells() }
+  claim if result is some(maze) {
+    every cell in 0..maze.grid.size() {
+      if picture.darkens(cell) { route.cells.has(cell) }
+    }
+  }
+
+  grid = picture.cells()
+  cells = route.cells
+  if cells.size < 2 or cells.any(cell => not (0 <= cell < grid.size())) { return none }
+  if grid.beside(cells[0], route.entrance) is not none { return none }
+  if grid.beside(cells[cells.size - 1], route.exit) is not none { return none }
+
+  var came_from = List<Int?>.filled(grid.size(), none)
+  for i in 1..cells.size {
+    invariant came_from.size == grid.size() and is_laid(cells[..i], came_from)
+    invariant every cell in 0..came_from.size {
+      if came_from[cell] is not none { cells.has(cell) }
+    }
+
+    if cells[i] == cells[0] or came_from[cells[i]] is not none { return none }
+    if grid.distance(cells[i - 1], cells[i]) != 1 { return none }
+    came_from[cells[i]] = cells[i - 1]
+  }
+
+  for cell in 0..grid.size() {
+    invariant every seen in 0..cell {
+      if picture.darkens(seen) { cells.has(seen) }
+    }
+
+    if picture.is_dark_cell(cell) and cell != cells[0] and came_from[cell] is none { return none }
+  }
+
+  Maze { grid, route, came_from }
+}
+
+// Returns the cell before this one on the way from the entrance.
+pub fn Maze.before(self, cell: Int) -> Int? { try @came_from.get(cell) }
+
+// Whether there's a passage between two cells. Wherever there isn't, the maze has a wall.
+pub fn Maze.is_open(self, a: Int, b: Int) -> Bool { @before(a) == b or @before(b) == a }
+
+pub fn Maze.is_dug(self, cell: Int) -> Bool { cell == @route.cells[0] or @before(cell) is not none }
+
+// Opens a passage into a cell that's still walled on all sides.
+pub fn Maze.dig(edit self, from: Int, to: Int) {
+  require @is_dug(from), not @is_dug(to), @grid.distance(from, to) == 1
+  claim @route == old @route and @grid == old @grid
+
+  @came_from[to] = from
+}
+
+// A way through open passages from the entrance to the exit, which never repeats a cell.
+pub spec fn Maze.is_solution(self, walk: [Int]) -> Bool {
+  walk.size > 0
+    and walk[0] == @route.cells[0]
+    and walk[walk.size - 1] == @route.cells[@route.cells.size - 1]
+    and (every i in 1..walk.size { @is_open(walk[i - 1], walk[i]) })
+    and every j in 0..walk.size {
+      every i in 0..j { walk[i] != walk[j] }
+    }
+}
+
+// Whatever has been dug, the route solves the maze, and nothing else does.
+pub proof fn has_one_solution(maze: Maze, walk: [Int]) {
+  claim maze.is_solution(walk) == (walk == maze.route.cells)
+
+  never_repeats(maze.route.cells, maze.came_from)
+  if maze.is_solution(walk) {
+    leads_away(maze, walk, walk.size - 1)
+    meet_only_if_equal(walk, maze.route.cells, maze.came_from)
+  }
+}
+
+// A solution can't step toward the entrance, since that would be back to the cell that it just
+// left.
+proof fn leads_away(maze: Maze, walk: [Int], last: Int) {
+  require maze.is_solution(walk), 0 <= last < walk.size
+  claim is_laid(walk[..last + 1], maze.came_from)
+
+  if last > 0 { leads_away(maze, walk, last - 1) }
+}
+
+// Two ways to one cell are the same, as each is found by following `came_from` back from there.
+proof fn meet_only_if_equal(a: [Int], b: [Int], came_from: [Int?]) {
+  require is_laid(a, came_from), is_laid(b, came_from), a[a.size - 1] == b[b.size - 1]
+  claim a == b
+
+  if a.size > 1 and b.size > 1 {
+    meet_only_if_equal(a[..a.size - 1], b[..b.size - 1], came_from)
+  }
+}
+
+proof fn never_repeats(cells: [Int], came_from: [Int?]) {
+  require is_laid(cells, came_from)
+  claim every j in 0..cells.size {
+    every i in 0..j { cells[i] != cells[j] }
+  }
+
+  prove every j in 0..cells.size {
+    every i in 0..j { cells[i] != cells[j] }
+  } by {
+    if cells[i] == cells[j] {
+      meet_only_if_equal(cells[..i + 1], cells[..j + 1], came_from)
+    }
+  }
+}
