@@ -1,11 +1,10 @@
 // picture-maze PICTURE
 import cli
 import io
-import random
 import system
+import ./design
 import ./picture { PictureError }
 import ./preview
-import ./route
 
 // Makes a maze whose solution draws a picture.
 data Options {
@@ -17,8 +16,8 @@ Options is cli.Cli { picture as "PICTURE", seed as "--seed N" }
 
 fn run(options: Options) {
   hidden = picture.parse(io.reader_or_stdin(options.picture.path()).read_all())
-  var rng = random.new(options.seed)
-  io.write_stdout(preview.of(hidden, route.wind(hidden, edit rng)).text())
+  maze = design.make(hidden, options.seed)
+  io.write_stdout(preview.of(hidden, maze).text())
 }
 
 fn report(exit_code: u8, message: Str) -> u8 {

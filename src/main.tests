@@ -8,6 +8,8 @@ const dot_preview = """
   Maze: 4 by 2 cells
   Dark cells on the route (#): 4
   Light cells on the route (+): 0
+  Turns on the route: 100% of 2 steps
+  Turns in false passages: 100% of 3 steps
 
   """
 

@@ -1,7 +1,8 @@
 // Shows what the shaded solution will look like, and how far it strays from the picture.
 import ./grid { Grid }
+import ./maze { Maze }
 import ./picture { Picture }
-import ./route { Route }
+import ./turns { Turns }
 
 pub table Mark | symbol: Char {
   dark         | '#'
@@ -9,16 +10,16 @@ pub table Mark | symbol: Char {
   background   | '.'
 }
 
-pub type Preview { grid: Grid, marks: List<Mark> }
+pub type Preview { grid: Grid, marks: List<Mark>, route_turns: Turns, false_turns: Turns }
 
-pub fn of(picture: Picture, route: Route) -> Preview {
-  grid = picture.cells()
+pub fn of(picture: Picture, maze: Maze) -> Preview {
+  grid = maze.grid
   var marks = List.filled(grid.size(), Mark.background)
-  for cell in route.cells {
+  for cell in maze.route.cells {
     marks[cell] = if picture.is_dark_cell(cell) { :dark } else { :borrowed }
   }
 
-  Preview { grid, marks }
+  Preview { grid, marks, route_turns: turns.on_route(maze), false_turns: turns.off_route(maze) }
 }
 
 pub fn Preview.count(self, wanted: Mark) -> Int { @marks.count(mark => mark == wanted) }
@@ -28,4 +29,11 @@ pub fn Preview.text(self) -> Text {
     + "\nMaze: {@grid.width} by {@grid.height} cells\n"
     + "Dark cells on the route (#): {@count(:dark)}\n"
     + "Light cells on the route (+): {@count(:borrowed)}\n"
+    + "Turns on the route: {describe(@route_turns)}\n"
+    + "Turns in false passages: {describe(@false_turns)}\n"
+}
+
+fn describe(tally: Turns) -> Text {
+  rate = tally.rate() else return "none, since there's no room for any"
+  "{(100.0 * rate).to_fixed(0)}% of {tally.steps.with_noun("step", "steps")}"
 }

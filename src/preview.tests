@@ -1,12 +1,10 @@
-import random
-import ./route
+import ./design
 import ./samples { Noise }
 
 test "the preview shows and counts just the light cells that the route uses" (noise: Noise) {
   hidden = noise.picture()
-  var rng = random.new(noise.seed)
-  wound = route.wind(hidden, edit rng)
-  shown = of(hidden, wound).text().lines().map(line => "{line}")
+  made = design.make(hidden, noise.seed)
+  shown = of(hidden, made).text().lines().map(line => "{line}")
 
   var dark = 0, light = 0
   rows = noise.text()
@@ -16,7 +14,7 @@ test "the preview shows and counts just the light cells that the route uses" (no
       if row[x / 2] == '#' {
         expected += "#"
         dark += 1
-      } else if wound.cells.has(y * 2 * row.size + x) {
+      } else if made.route.cells.has(y * 2 * row.size + x) {
         expected += "+"
         light += 1
       } else {

@@ -17,3 +17,6 @@ pub fn Noise.text(self) -> Text {
 }
 
 pub fn Noise.picture(self) -> Picture { picture.parse(@text()) }
+
+pub const heart: [u8] = embed "../examples/heart.txt"
+pub const initials: [u8] = embed "../examples/initials.txt"

@@ -1,0 +1,17 @@
+// Turns a picture into a finished maze. The same picture and seed always give the same one.
+import random
+import ./disguise
+import ./maze { Maze }
+import ./picture { Picture }
+import ./route
+
+pub fn make(picture: Picture, seed: Int) -> Maze {
+  claim result.grid == picture.cells()
+  claim every cell in 0..result.grid.size() {
+    if picture.darkens(cell) { result.route.cells.has(cell) }
+  }
+
+  var rng = random.new(seed)
+  bare = Maze.new(picture, route.wind(picture, edit rng)) else panic("the route breaks a rule")
+  disguise.fill(bare, edit rng)
+}

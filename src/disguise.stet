@@ -1,0 +1,123 @@
+// Fills the background with false passages that look like the route.
+//
+// The route is a long corridor that packs itself tightly and has no dead ends. So false passages
+// are long too, keep close to what's already dug, and are steered to turn as often as it does.
+import random { Rng }
+import ./grid { Side }
+import ./maze { Maze }
+import ./turns { Turns, is_turn }
+
+const max_attempts = 12
+const close_enough = 0.01
+
+// How much a passage wants to enter a cell that has 0, 1, 2 or 3 undug neighbors. Taking the
+// cramped cells first leaves few pockets, which could only be filled by short stubs.
+const appeal = [1.0, 40.0, 6.0, 1.0]
+
+// The chance that one of the first passages starts from a given cell at the route's edge.
+const fork_chance = 0.15
+
+// For each turn that the passages are behind, the odds of turning are multiplied by this.
+const steering = 1.3
+const max_steering_turns = 25.0
+
+// Digs every cell that's off the route.
+//
+// The last pockets leave no choice of direction, so an attempt can miss its aim. The next one then
+// aims off by as much the other way, and the closest is kept.
+pub fn fill(bare: Maze, edit rng: Rng) -> Maze {
+  target = turns.on_route(bare).rate() else panic("a route has at least one pixel's four cells")
+  var best = bare, least_miss = F64.infinity(), aim = target
+  for _ in 0..max_attempts {
+    var digger = Digger { maze: bare, aim }
+    digger.dig_all(edit rng)
+    rate = turns.off_route(digger.maze).rate() else return digger.maze
+    miss = (rate - target).abs()
+    if miss < least_miss {
+      best = digger.maze
+      least_miss = miss
+    }
+
+    if miss <= close_enough { break }
+    aim += target - rate
+  }
+
+  best
+}
+
+type Digger { maze: Maze, aim: F64, tally: Turns = Turns {} }
+
+// The growing end of a false passage.
+data Tip { behind: Int, here: Int }
+
+fn Digger.dig_all(edit self, edit rng: Rng) {
+  // The first passages grow side by side. One alone would wrap itself around the route, which
+  // would outline the picture and leave the solver with hardly a fork.
+  var tips = List<Tip>()
+  for cell in copy @maze.route.cells {
+    if rng.chance(fork_chance) and @branch(cell, edit rng) is some(tip) { tips.push(tip) }
+  }
+
+  // Whatever they leave is filled by one passage at a time. A branch off a false passage is nearly
+  // always one more turn in it, so when there are too many, the route is tried first.
+  var on_route = copy @maze.route.cells, off_route = @grow(tips, edit rng)
+  while on_route.size + off_route.size > 0 {
+    prefers_route = off_route.is_empty() or @turns_too_often() or rng.chance(0.5)
+    edit starts = if prefers_route and on_route.size > 0 { on_route } else { off_route }
+    place = rng.below(starts.size)
+    if @branch(starts[place], edit rng) is some(tip) {
+      off_route.extend(@grow([tip], edit rng))
+    } else {
+      _ = starts.swap_remove(place)
+    }
+  }
+}
+
+// Begins a passage from a dug cell, if there's room.
+fn Digger.branch(edit self, start: Int, edit rng: Rng) -> Tip? {
+  first = try rng.choice(@undug_around(start))
+  @maze.dig(start, first)
+  Tip { behind: start, here: first }
+}
+
+// Lets passages take a step each in turn until all have ended, and returns their cells.
+fn Digger.grow(edit self, tips: [Tip], edit rng: Rng) -> List<Int> {
+  var cells = List<Int>(), waiting = Deque<Tip>()
+  for tip in tips { waiting.push_back(tip) }
+  while waiting.pop_front() is some(tip) {
+    cells.push(tip.here)
+    if @advance(tip, edit rng) is some(further) { waiting.push_back(further) }
+  }
+
+  cells
+}
+
+// Digs a passage one cell further, or returns none if it ends here.
+fn Digger.advance(edit self, tip: Tip, edit rng: Rng) -> Tip? {
+  choices = @undug_around(tip.here)
+  weights = choices.map(next => @weight(next, is_turn(tip.behind, tip.here, next)))
+  next = choices[try rng.weighted(weights)]
+  has_turned = is_turn(tip.behind, tip.here, next)
+  if has_turned and @turns_too_often() { return none }
+
+  @tally.add(has_turned)
+  @maze.dig(tip.here, next)
+  Tip { behind: tip.here, here: next }
+}
+
+fn Digger.weight(self, next: Int, would_turn: Bool) -> F64 {
+  weight = appeal[@undug_around(next).size]
+  share = @aim.clamp(0.001, 0.999)  // Neither choice is ruled out, as it may be the only one.
+  if not would_turn { return weight * (1.0 - share) }
+
+  weight * share * steering.pow(@turns_behind().clamp(-max_steering_turns, max_steering_turns))
+}
+
+fn Digger.turns_behind(self) -> F64 { @aim * F64(@tally.steps) - F64(@tally.turns) }
+
+// Whether steering has done all that it can, so that a passage had better end than turn.
+fn Digger.turns_too_often(self) -> Bool { @turns_behind() < -max_steering_turns }
+
+fn Digger.undug_around(self, cell: Int) -> List<Int> {
+  Side.all.filter_map(side => @maze.grid.beside(cell, side)).filter(next => not @maze.is_dug(next))
+}
