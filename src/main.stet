@@ -1,23 +1,47 @@
-// picture-maze PICTURE
+// picture-maze PICTURE FOLDER [--seed N]
 import cli
 import io
 import system
 import ./design
 import ./picture { PictureError }
 import ./preview
+import ./svg
 
-// Makes a maze whose solution draws a picture.
+// Makes a maze whose solution draws a picture, and prints a preview of the solution.
 data Options {
   picture: cli.FileOrDash,  // a text file with # for dark and . for light, or - for standard input
+  folder: cli.File,         // where to save maze.svg and reveal.svg
   seed: Int = 1,            // each number gives its own maze
 }
 
-Options is cli.Cli { picture as "PICTURE", seed as "--seed N" }
+Options is cli.Cli { picture as "PICTURE", folder as "FOLDER", seed as "--seed N" }
+
+type PictureInTheWay {}
+
+// The old reveal goes first and the new one comes last, so however a run ends, a reveal that's in
+// the folder belongs to the maze beside it.
+fn save_pair(source: Path?, folder: Path, puzzle: Str, solved: Str) {
+  puzzle_file: Path = "{folder}/maze.svg"
+  solved_file: Path = "{folder}/reveal.svg"
+  io.make_folders(folder)
+  _lock = io.lock("{folder}/")
+  if source is some(file)
+      and (io.is_same_file(file, puzzle_file) or io.is_same_file(file, solved_file)) {
+    fail PictureInTheWay {}
+  }
+
+  io.remove(solved_file)
+  io.save(puzzle_file, puzzle)
+  io.save(solved_file, solved)
+}
 
 fn run(options: Options) {
-  hidden = picture.parse(io.reader_or_stdin(options.picture.path()).read_all())
+  source = options.picture.path()
+  hidden = picture.parse(io.reader_or_stdin(source).read_all())
   maze = design.make(hidden, options.seed)
-  io.write_stdout(preview.of(hidden, maze).text())
+  shown = preview.of(hidden, maze)
+  save_pair(source, options.folder.path(), svg.puzzle(maze), svg.solved(maze, shown))
+  io.write_stdout(shown.text())
 }
 
 fn report(exit_code: u8, message: Str) -> u8 {
@@ -29,6 +53,7 @@ fn main() -> u8 {
   run(options) catch e {
     return match e {
       PictureError(mistake) => report(1, mistake.message())
+      PictureInTheWay(_) => report(2, "saving there would overwrite the picture")
       io.Error(failure) => report(2, "{failure}")
     }
   }

@@ -1,5 +1,5 @@
 // These tests run the real main on a simulated machine.
-import server/scenarios { CommandResult, run_command }
+import server/scenarios { CommandResult, check_concurrent, read_file, run_command, write_file }
 
 const dot_preview = """
   ..##
@@ -14,26 +14,68 @@ const dot_preview = """
   """
 
 fn with_tool(scene: fn()) {
-  scenarios.run(main, autostart: false, files: [("dot.txt", ".#\n")], scene)
+  scenarios.run(main, autostart: false, files: [("dot.txt", ".#\n"), ("bar.txt", "###\n")], scene)
 }
 
 fn refusal(exit_code: u8, message: Str) -> CommandResult {
   CommandResult { exit_code, stderr: "picture-maze: {message}\n" }
 }
 
-test "the picture comes from a file or from standard input" with scenarios {
+fn saved_in(folder: Str) -> (Text?, Text?) {
+  (read_file("{folder}/maze.svg"), read_file("{folder}/reveal.svg"))
+}
+
+fn drawings_of(text: Str, seed: Int) -> (Text?, Text?) {
+  hidden = picture.parse(text)
+  made = design.make(hidden, seed)
+  (svg.puzzle(made), svg.solved(made, preview.of(hidden, made)))
+}
+
+test "it prints the preview, and saves both drawings in a new folder" with scenarios {
   with_tool(() => {
-    expect run_command("dot.txt") == CommandResult { stdout: dot_preview }
-    expect run_command("-", input: ".#") == run_command("dot.txt")
+    expect run_command("dot.txt cards/dot") == CommandResult { stdout: dot_preview }
+    expect saved_in("cards/dot") == drawings_of(".#", 1)
   })
 }
 
-test "each mistake has a message and an exit code" with scenarios {
+test "it takes a picture from standard input, and a seed" with scenarios {
   with_tool(() => {
-    expect run_command("-", input: "#?")
-      == refusal(1, "line 1, column 2: use # for dark and . for light")
-    expect run_command("-", input: "..") == refusal(1, "the picture has nothing dark in it")
-    expect run_command("-", input: [0xff]) == refusal(1, "the picture isn't UTF-8 text")
-    expect run_command("x") == refusal(2, "\"x\": no such file or folder")
+    expect run_command("- card --seed 7", input: "....\n.##.\n....").exit_code == 0
+    expect saved_in("card") == drawings_of("....\n.##.\n....", 7)
   })
+}
+
+test "each mistake has a message and an exit code, and saves nothing" with scenarios {
+  with_tool(() => {
+    expect run_command("- card", input: "#?")
+      == refusal(1, "line 1, column 2: use # for dark and . for light")
+    expect run_command("- card", input: "..") == refusal(1, "the picture has nothing dark in it")
+    expect run_command("- card", input: [0xff]) == refusal(1, "the picture isn't UTF-8 text")
+    expect run_command("x card") == refusal(2, "\"x\": no such file or folder")
+    expect run_command("dot.txt bar.txt").exit_code == 2
+    expect saved_in("card") == (none, none)
+  })
+}
+
+test "the picture is never overwritten" with scenarios {
+  name = each("maze.svg", "reveal.svg")
+  with_tool(() => {
+    write_file(name, "#")
+    expect run_command("{name} .") == refusal(2, "saving there would overwrite the picture")
+    expect read_file(name) == "#"
+  })
+}
+
+test "whatever fails, a reveal belongs to the maze beside it" with scenarios {
+  with_tool(() => {
+    expect run_command("dot.txt card").exit_code == 0
+    simulate(() => { _ = run_command("bar.txt card") })
+
+    (before, after) = (drawings_of(".#", 1), drawings_of("###", 1))
+    expect [before, (before.0, none), (after.0, none), after].has(saved_in("card"))
+  })
+}
+
+test "two runs into one folder take turns" with scenarios {
+  with_tool(() => check_concurrent("dot.txt card", "bar.txt card"))
 }

@@ -1,5 +1,5 @@
 // The maze itself. Only this module can open a passage, so the rules about its solution are here.
-import ./grid { Grid }
+import ./grid { Grid, Side }
 import ./picture { Picture }
 import ./route { Route }
 
@@ -29,7 +29,7 @@ pub fn Maze.new(picture: Picture, route: Route) -> Maze? {
   cells = route.cells
   if cells.size < 2 or cells.any(cell => not (0 <= cell < grid.size())) { return none }
   if grid.beside(cells[0], route.entrance) is not none { return none }
-  if grid.beside(cells[cells.size - 1], route.exit) is not none { return none }
+  if grid.beside(route.last_cell(), route.exit) is not none { return none }
 
   var came_from = List<Int?>.filled(grid.size(), none)
   for i in 1..cells.size {
@@ -59,6 +59,13 @@ pub fn Maze.before(self, cell: Int) -> Int? { try @came_from.get(cell) }
 
 // Whether there's a passage between two cells. Wherever there isn't, the maze has a wall.
 pub fn Maze.is_open(self, a: Int, b: Int) -> Bool { @before(a) == b or @before(b) == a }
+
+// The outer wall is open only where the route enters and leaves.
+pub fn Maze.has_wall(self, cell: Int, side: Side) -> Bool {
+  if @grid.beside(cell, side) is some(neighbor) { return not @is_open(cell, neighbor) }
+  (cell, side) != (@route.cells[0], @route.entrance)
+    and (cell, side) != (@route.last_cell(), @route.exit)
+}
 
 pub fn Maze.is_dug(self, cell: Int) -> Bool { cell == @route.cells[0] or @before(cell) is not none }
 

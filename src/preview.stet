@@ -10,7 +10,12 @@ pub table Mark | symbol: Char {
   background   | '.'
 }
 
-pub type Preview { grid: Grid, marks: List<Mark>, route_turns: Turns, false_turns: Turns }
+pub type Preview {
+  pub readonly grid: Grid,
+  pub readonly marks: List<Mark>,
+  route_turns: Turns,
+  false_turns: Turns,
+}
 
 pub fn of(picture: Picture, maze: Maze) -> Preview {
   grid = maze.grid

@@ -10,6 +10,8 @@ import ./picture { Picture }
 // `entrance` is the side of the first cell that's open to the outside, and `exit` that of the last.
 pub data Route { cells: List<Int>, entrance: Side, exit: Side }
 
+pub fn Route.last_cell(self) -> Int { @cells[@cells.size - 1] }
+
 // A pixel of the shape with a clear line to the border on one side, which is `depth` pixels long.
 data Door { pixel: Int, side: Side, depth: Int }
 

@@ -3,5 +3,5 @@
 set -eu
 
 printf '#.#\n' > dots.txt
-"$PROGRAM" dots.txt > out
+"$PROGRAM" dots.txt card > out
 grep -qF 'Dark cells on the route (#): 8' out

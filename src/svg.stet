@@ -1,0 +1,101 @@
+// Draws the maze and its reveal. One unit of the drawing is one cell.
+import markup
+import ./grid { Grid, Side }
+import ./maze { Maze }
+import ./preview { Mark, Preview }
+
+const margin = 3  // room for the arrows
+const pixels_per_cell = 16
+const arrow_in = "M2 0H0.8m0.4 -0.35l-0.4 0.35l0.4 0.35"
+const arrow_out = "M0.8 0H2m-0.4 -0.35l0.4 0.35l-0.4 0.35"
+
+// Walls are drawn in reading order, so not even the file's text follows the route.
+pub fn puzzle(maze: Maze) -> Text { page(maze, "Maze", "") }
+
+// Borrowed light cells are paler, so that the picture stands out from its bridges.
+pub fn solved(maze: Maze, preview: Preview) -> Text {
+  shading: Html = """
+    <path id="dark" fill="#e8506e" d="{shade(preview, :dark)}"/>
+    <path id="borrowed" fill="#f9ccd5" d="{shade(preview, :borrowed)}"/>
+
+    """
+  page(maze, "Maze, solved", shading)
+}
+
+fn page(maze: Maze, title: Str, shading: Html) -> Text {
+  width = maze.grid.width + 2 * margin
+  height = maze.grid.height + 2 * margin
+  drawing: Html = """
+    <svg xmlns="http://www.w3.org/2000/svg" viewBox="{-margin} {-margin} {width} {height}"
+      width="{width * pixels_per_cell}" height="{height * pixels_per_cell}">
+    <title>{title}</title>
+    <rect x="{-margin}" y="{-margin}" width="{width}" height="{height}" fill="#fff"/>
+    {shading}<g fill="none" stroke="#2b2233" stroke-linecap="round" stroke-linejoin="round">
+    <path id="walls" stroke-width="0.18" d="{walls(maze)}"/>
+    {arrow(maze.grid, maze.route.cells[0], maze.route.entrance, arrow_in)}
+    {arrow(maze.grid, maze.route.last_cell(), maze.route.exit, arrow_out)}
+    </g>
+    </svg>
+
+    """
+  drawing.xml()
+}
+
+// Places a shape that's drawn for an east door, with the middle of the door's cell as its origin.
+fn arrow(grid: Grid, cell: Int, side: Side, shape: Str) -> Html {
+  angle = match side {
+    :east => 0
+    :south => 90
+    :west => 180
+    :north => 270
+  }
+
+  place = "translate({grid.x(cell)}.5 {grid.y(cell)}.5) rotate({angle})"
+  """
+    <path stroke-width="0.14" transform="{place}" d="{shape}"/>
+    """
+}
+
+fn walls(maze: Maze) -> Text {
+  grid = maze.grid
+  var path = ""
+  for y in 0..=grid.height {
+    (row, side) = if y < grid.height { (y, Side.north) } else { (y - 1, Side.south) }
+    for (x, length) in runs(grid.width, x => maze.has_wall(grid.at(x, row), side)) {
+      path.add("M{x} {y}h{length}")
+    }
+  }
+
+  for x in 0..=grid.width {
+    (column, side) = if x < grid.width { (x, Side.west) } else { (x - 1, Side.east) }
+    for (y, length) in runs(grid.height, y => maze.has_wall(grid.at(column, y), side)) {
+      path.add("M{x} {y}v{length}")
+    }
+  }
+
+  path
+}
+
+fn shade(preview: Preview, mark: Mark) -> Text {
+  grid = preview.grid
+  var path = ""
+  for y in 0..grid.height {
+    for (x, length) in runs(grid.width, x => preview.marks[grid.at(x, y)] == mark) {
+      path.add("M{x} {y}h{length}v1h-{length}z")
+    }
+  }
+
+  path
+}
+
+// Returns the start and length of each unbroken run of numbers below `count` that pass the test.
+fn runs(count: Int, is_in: fn(Int) -> Bool) -> List<(Int, Int)> {
+  var found = List<(Int, Int)>(), start = 0
+  for end in 0..=count {
+    if end < count and is_in(end) { continue }
+    if end > start { found.push((start, end - start)) }
+    start = end + 1
+  }
+
+  found
+}
