@@ -27,6 +27,9 @@ pub fn Grid.y(self, square: Int) -> Int { square / @width }
 
 pub fn Grid.at(self, x: Int, y: Int) -> Int { y * @width + x }
 
+// How much a step to that side adds to a square's number.
+pub fn Grid.offset(self, side: Side) -> Int { @at(side.dx, side.dy) }
+
 // Returns the next square on that side, or none at the border.
 pub fn Grid.beside(self, square: Int, side: Side) -> Int? {
   x = @x(square) + side.dx

@@ -72,3 +72,9 @@ pub fn Picture.cells_along(self, pixel: Int, side: Side) -> (Int, Int) {
     :west => (north_west, south_west)
   }
 }
+
+// Returns the cell in the opposite corner of the same pixel.
+pub fn Picture.diagonal_of(self, cell: Int) -> Int {
+  cells = @cells()
+  cells.at(cells.x(cell) ^ 1, cells.y(cell) ^ 1)
+}

@@ -1,9 +1,11 @@
 // Winds one path from the border, through every cell of a shape, and back to the border.
 //
-// The path begins as a U through the four cells of one pixel. Wherever it runs along a side of a
-// pixel, that step can be pushed out into a U through the next pixel, and so it fills the shape.
+// The path begins as a spine from one door to another, which makes a U through the four cells of
+// each pixel on the way. Wherever it runs along a side of a pixel, that step can be pushed out into
+// a U through the next pixel, and so it fills the shape.
 import random { Rng }
-import ./grid { Side }
+import ./doors { Door }
+import ./grid { Grid, Side }
 import ./patches
 import ./picture { Picture }
 
@@ -12,44 +14,95 @@ pub data Route { cells: List<Int>, entrance: Side, exit: Side }
 
 pub fn Route.last_cell(self) -> Int { @cells[@cells.size - 1] }
 
-// A pixel of the shape with a clear line to the border on one side, which is `depth` pixels long.
-data Door { pixel: Int, side: Side, depth: Int }
-
 // A path that's still growing, as a linked list of cells.
 type Thread { first: Int, next: List<Int?> }
 
 // How often the path grows from its newest pixel and not from any. More gives longer corridors.
 const persistence = 0.8
 
-pub fn wind(picture: Picture, edit rng: Rng) -> Route {
+const tries_per_pair = 6
+
+// The search for doors that are far apart looks at about this many pixels before it gives up.
+const default_effort = 20_000_000
+
+// Each U leaves one side of its pixel open, and a thin branch on that side can't be reached, so
+// some pairs of doors don't work. One door for both always does, as the open side then faces
+// outward.
+pub fn wind(picture: Picture, edit rng: Rng, max_effort: Int = default_effort) -> Route {
   shape = patches.join(picture)
-  var doors = Side.all.flat_map(side => doors_on(picture, shape, side))
-  rng.shuffle(edit doors)
-  door = doors.min_by(each => each.depth) else panic("a shape can be seen from the border")
-
-  grid = picture.cells()
-  (start, end) = picture.cells_along(door.pixel, door.side)
-  (far_start, far_end) = picture.cells_along(door.pixel, door.side.opposite())
-  cells = grid.line_to_border(start, door.side).reversed()
-    + [start, far_start, far_end, end]
-    + grid.line_to_border(end, door.side)
-  var thread = Thread.new(cells, grid.size())
-  thread.fill(picture, shape, [door.pixel], edit rng)
-  Route { cells: thread.cells(), entrance: door.side, exit: door.side }
-}
-
-// Returns the shape's outermost pixel in each row or column, as seen from one side.
-fn doors_on(picture: Picture, shape: [Bool], side: Side) -> List<Door> {
-  pixels = picture.pixels
-  var doors = List<Door>()
-  for edge in 0..pixels.size() {
-    if pixels.beside(edge, side) is not none { continue }
-    line = [edge] + pixels.line_to_border(edge, side.opposite())
-    depth = line.find_where(pixel => shape[pixel]) else continue
-    doors.push(Door { pixel: line[depth], side, depth })
+  pairs = doors.pairs(picture.pixels, shape, edit rng)
+  tries = min(pairs.size * tries_per_pair, max_effort / picture.pixels.size())
+  for i in 0..tries {
+    (entrance, exit) = pairs[i / tries_per_pair]
+    if wind_between(picture, shape, entrance, exit, i % 2, edit rng) is some(route) { return route }
   }
 
-  doors
+  (door, _) = pairs[pairs.size - 1]
+  wind_between(picture, shape, door, door, 0, edit rng) else panic("one door always works")
+}
+
+// Think of the cells as a chessboard. The spine enters each pixel at a cell of `color`, which is 0
+// or 1, and leaves it from the other color. That decides which side of a straight stretch is open.
+fn wind_between(
+  picture: Picture,
+  shape: [Bool],
+  entrance: Door,
+  exit: Door,
+  color: Int,
+  edit rng: Rng,
+) -> Route? {
+  grid = picture.cells()
+  spine = random_way(picture.pixels, shape, entrance.pixel, exit, edit rng)
+  var start = cell_on(picture, entrance.pixel, entrance.side, color)
+  var cells = grid.line_to_border(start, entrance.side).reversed()
+  for (pixel, side) in spine {
+    end = cell_on(picture, pixel, side, 1 - color)
+    cells.extend([start, picture.diagonal_of(end), picture.diagonal_of(start), end])
+    start = end + grid.offset(side)
+  }
+
+  cells.extend(grid.line_to_border(cells[cells.size - 1], exit.side))
+  if Set.of(cells).size < cells.size { return none }  // The ways to the two doors cross.
+
+  var thread = Thread.new(cells, grid.size())
+  if not thread.fill(picture, shape, spine.map(step => step.0), edit rng) { return none }
+  Route { cells: thread.cells(), entrance: entrance.side, exit: exit.side }
+}
+
+fn cell_on(picture: Picture, pixel: Int, side: Side, color: Int) -> Int {
+  grid = picture.cells()
+  (a, b) = picture.cells_along(pixel, side)
+  if (grid.x(a) + grid.y(a)) % 2 == color { a } else { b }
+}
+
+// Returns the pixels on some way through the shape to a door, and the side by which each is left.
+fn random_way(
+  pixels: Grid,
+  shape: [Bool],
+  from: Int,
+  to: Door,
+  edit rng: Rng,
+) -> List<(Int, Side)> {
+  var onward = List<Side?>.filled(pixels.size(), none), frontier: List<Int> = [to.pixel]
+  onward[to.pixel] = to.side
+  while onward[from] is none {
+    pixel = frontier.swap_remove(rng.below(frontier.size))
+    for side in Side.all {
+      neighbor = pixels.beside(pixel, side) else continue
+      if shape[neighbor] and onward[neighbor] is none {
+        onward[neighbor] = side.opposite()
+        frontier.push(neighbor)
+      }
+    }
+  }
+
+  var way = List<(Int, Side)>(), here = from
+  loop {
+    side = onward[here] else panic("each pixel was reached from one that's nearer the door")
+    way.push((here, side))
+    if here == to.pixel { return way }
+    here += pixels.offset(side)
+  }
 }
 
 fn Thread.new(cells: [Int], cell_count: Size) -> Thread {
@@ -72,8 +125,9 @@ fn Thread.cells(self) -> List<Int> {
   cells
 }
 
-// Grows the thread from the pixels that it already runs through, as far as it can into the shape.
-fn Thread.fill(edit self, picture: Picture, shape: [Bool], threaded: [Int], edit rng: Rng) {
+// Grows the thread from the pixels that it already runs through.
+// Returns false if there's a part of the shape that it can't reach.
+fn Thread.fill(edit self, picture: Picture, shape: [Bool], threaded: [Int], edit rng: Rng) -> Bool {
   var is_waiting = copy shape
   for pixel in threaded { is_waiting[pixel] = false }
 
@@ -98,6 +152,8 @@ fn Thread.fill(edit self, picture: Picture, shape: [Bool], threaded: [Int], edit
       _ = growing.swap_remove(place)
     }
   }
+
+  not is_waiting.has(true)
 }
 
 // Replaces the step along one side of a pixel with a U through the pixel on that side.
@@ -107,7 +163,7 @@ fn Thread.push_out(edit self, picture: Picture, pixel: Int, side: Side) -> Bool 
   if @next[a] != b and @next[b] != a { return false }
 
   (from, to) = if @next[a] == b { (a, b) } else { (b, a) }
-  out = picture.cells().at(side.dx, side.dy)
+  out = picture.cells().offset(side)
   @link([from, from + out, from + 2 * out, to + 2 * out, to + out, to])
   true
 }
