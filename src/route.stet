@@ -66,7 +66,29 @@ fn wind_between(
 
   var thread = Thread.new(cells, grid.size())
   if not thread.fill(picture, shape, spine.map(step => step.0), edit rng) { return none }
-  Route { cells: thread.cells(), entrance: entrance.side, exit: exit.side }
+  Route {
+    cells: without_detours(picture, thread.cells()),
+    entrance: entrance.side,
+    exit: exit.side,
+  }
+}
+
+// Cuts out each U-turn through two light cells, so that a bridge on the spine is one cell wide.
+fn without_detours(picture: Picture, cells: [Int]) -> List<Int> {
+  grid = picture.cells()
+  var kept = List<Int>()
+  for cell in cells {
+    while kept.last_items(3) is [before, a, b]
+        and grid.distance(before, cell) == 1
+        and not picture.is_dark_cell(a)
+        and not picture.is_dark_cell(b) {
+      kept.truncate(kept.size - 2)
+    }
+
+    kept.push(cell)
+  }
+
+  kept
 }
 
 fn cell_on(picture: Picture, pixel: Int, side: Side, color: Int) -> Int {

@@ -38,6 +38,10 @@ test "the way to the border is the shortest" {
   expect light_cells(".....\n.....\n.#...\n.....\n.....", each(0..5)) == 4
 }
 
+test "a bridge that's crossed once is one cell wide" {
+  expect light_cells("#...#", each(0..5)) == 6
+}
+
 // The number of steps from the entrance to the exit, if there were no walls.
 fn span(text: [u8], seed: Int) -> Int {
   hidden = picture.parse(text)
