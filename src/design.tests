@@ -27,12 +27,21 @@ fn stroke() -> Text {
   "{blank}..{"#".repeat(26)}\n{blank}"
 }
 
-test "false passages turn about as often as the route" {
-  hidden = picture.parse(each(samples.heart, samples.initials, stroke().bytes))
-  made = make(hidden, each(0..10))
+fn expect_like_turns(made: Maze) {
   on_route = turns.on_route(made).rate() else panic("the route has steps")
   off_route = turns.off_route(made).rate() else panic("the background has steps")
   expect (on_route - off_route).abs() <= 0.05
+}
+
+test "false passages turn about as often as the route" {
+  hidden = picture.parse(each(samples.heart, samples.initials, stroke().bytes))
+  expect_like_turns(make(hidden, each(0..10)))
+}
+
+test "a vast background can be as straight as the way to a lone dot" {
+  blank = "{".".repeat(121)}\n".repeat(60)
+  made = make(picture.parse("{blank}{".".repeat(60)}#\n{blank}"), 1)
+  expect_like_turns(made)
 }
 
 test "false passages are long, and the route has many forks" {

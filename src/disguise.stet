@@ -58,15 +58,13 @@ fn Digger.dig_all(edit self, edit rng: Rng) {
     if rng.chance(fork_chance) and @branch(cell, edit rng) is some(tip) { tips.push(tip) }
   }
 
-  // Whatever they leave is filled by one passage at a time. A branch off a false passage is nearly
-  // always one more turn in it, so when there are too many, the route is tried first.
-  var on_route = copy @maze.route.cells, off_route = @grow(tips, edit rng)
-  while on_route.size + off_route.size > 0 {
-    prefers_route = off_route.is_empty() or @turns_too_often() or rng.chance(0.5)
-    edit starts = if prefers_route and on_route.size > 0 { on_route } else { off_route }
+  // Whatever they leave is filled by one passage at a time, from any cell that's been dug.
+  var starts = @grow(tips, edit rng)
+  starts.extend(@maze.route.cells)
+  while starts.size > 0 {
     place = rng.below(starts.size)
     if @branch(starts[place], edit rng) is some(tip) {
-      off_route.extend(@grow([tip], edit rng))
+      starts.extend(@grow([tip], edit rng))
     } else {
       _ = starts.swap_remove(place)
     }
@@ -97,10 +95,7 @@ fn Digger.advance(edit self, tip: Tip, edit rng: Rng) -> Tip? {
   choices = @undug_around(tip.here)
   weights = choices.map(next => @weight(next, is_turn(tip.behind, tip.here, next)))
   next = choices[try rng.weighted(weights)]
-  has_turned = is_turn(tip.behind, tip.here, next)
-  if has_turned and @turns_too_often() { return none }
-
-  @tally.add(has_turned)
+  @tally.add(is_turn(tip.behind, tip.here, next))
   @maze.dig(tip.here, next)
   Tip { behind: tip.here, here: next }
 }
@@ -110,13 +105,9 @@ fn Digger.weight(self, next: Int, would_turn: Bool) -> F64 {
   share = @aim.clamp(0.001, 0.999)  // Neither choice is ruled out, as it may be the only one.
   if not would_turn { return weight * (1.0 - share) }
 
-  weight * share * steering.pow(@turns_behind().clamp(-max_steering_turns, max_steering_turns))
+  turns_behind = @aim * F64(@tally.steps) - F64(@tally.turns)
+  weight * share * steering.pow(turns_behind.clamp(-max_steering_turns, max_steering_turns))
 }
-
-fn Digger.turns_behind(self) -> F64 { @aim * F64(@tally.steps) - F64(@tally.turns) }
-
-// Whether steering has done all that it can, so that a passage had better end than turn.
-fn Digger.turns_too_often(self) -> Bool { @turns_behind() < -max_steering_turns }
 
 fn Digger.undug_around(self, cell: Int) -> List<Int> {
   Side.all.filter_map(side => @maze.grid.beside(cell, side)).filter(next => not @maze.is_dug(next))
