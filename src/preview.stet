@@ -18,9 +18,19 @@ pub type Preview {
 }
 
 pub fn of(picture: Picture, maze: Maze) -> Preview {
+  claim result.marks.size == maze.grid.size()
+  claim every cell, mark in result.marks {
+    (mark == :borrowed) == (maze.route.cells.has(cell) and not picture.darkens(cell))
+  }
+
   grid = maze.grid
   var marks = List.filled(grid.size(), Mark.background)
-  for cell in maze.route.cells {
+  for i, cell in maze.route.cells {
+    invariant marks.size == grid.size()
+    invariant every other, mark in marks {
+      (mark == :borrowed) == (maze.route.cells[..i].has(other) and not picture.darkens(other))
+    }
+
     marks[cell] = if picture.is_dark_cell(cell) { :dark } else { :borrowed }
   }
 
