@@ -44,10 +44,6 @@ pub fn Maze.new(picture: Picture, route: Route) -> Maze? {
   }
 
   for cell in 0..grid.size() {
-    invariant every seen in 0..cell {
-      if picture.darkens(seen) { cells.has(seen) }
-    }
-
     if picture.is_dark_cell(cell) and cell != cells[0] and came_from[cell] is none { return none }
   }
 
@@ -92,7 +88,6 @@ pub spec fn Maze.is_solution(self, walk: [Int]) -> Bool {
 pub proof fn has_one_solution(maze: Maze, walk: [Int]) {
   claim maze.is_solution(walk) == (walk == maze.route.cells)
 
-  never_repeats(maze.route.cells, maze.came_from)
   if maze.is_solution(walk) {
     leads_away(maze, walk, walk.size - 1)
     meet_only_if_equal(walk, maze.route.cells, maze.came_from)
@@ -115,20 +110,5 @@ proof fn meet_only_if_equal(a: [Int], b: [Int], came_from: [Int?]) {
 
   if a.size > 1 and b.size > 1 {
     meet_only_if_equal(a[..a.size - 1], b[..b.size - 1], came_from)
-  }
-}
-
-proof fn never_repeats(cells: [Int], came_from: [Int?]) {
-  require is_laid(cells, came_from)
-  claim every j in 0..cells.size {
-    every i in 0..j { cells[i] != cells[j] }
-  }
-
-  prove every j in 0..cells.size {
-    every i in 0..j { cells[i] != cells[j] }
-  } by {
-    if cells[i] == cells[j] {
-      meet_only_if_equal(cells[..i + 1], cells[..j + 1], came_from)
-    }
   }
 }

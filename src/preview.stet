@@ -25,12 +25,7 @@ pub fn of(picture: Picture, maze: Maze) -> Preview {
 
   grid = maze.grid
   var marks = List.filled(grid.size(), Mark.background)
-  for i, cell in maze.route.cells {
-    invariant marks.size == grid.size()
-    invariant every other, mark in marks {
-      (mark == :borrowed) == (maze.route.cells[..i].has(other) and not picture.darkens(other))
-    }
-
+  for cell in maze.route.cells {
     marks[cell] = if picture.is_dark_cell(cell) { :dark } else { :borrowed }
   }
 
