@@ -13,3 +13,18 @@
 4. The background is all dead ends that I can walk into, and they turn about as often as the solution.
 5. The maze that I print has those very walls and no shading, and the reveal shades its solution.
 6. I'm never left with a maze beside another maze's reveal, and my picture is never overwritten.
+
+## Other rules that a user would notice
+- `X`, `x`, `*`, `@`, `1` and `█` are dark too, and a space and `0` are light. Any other character is
+  refused with its line and column, and so is a picture with nothing dark.
+- Short and empty lines are light as far as the end of the longest line.
+- Patches that touch only at a corner are separate, and get a bridge.
+- Each bridge is the shortest to a patch that's still apart. Their total may not be the least.
+- The entrance and exit are far apart if a route can be found between them, even at the cost of a
+  few more light cells. A picture with many thin branches may get them side by side.
+- A turn is a step in another direction than the one before. The step off the route into a false
+  passage isn't counted.
+- The reveal shades the route's light cells paler than its dark ones.
+- A picture that's all dark has no false passages.
+- The folder is made if it's missing. A run that's stopped while it saves may leave a maze with no
+  reveal, and running it again makes both.
