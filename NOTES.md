@@ -3,14 +3,16 @@
 ## Open questions about the spec
 - Does the maze get a margin around the picture? It doesn't: it's exactly twice the picture's width
   and height, so the background is the light that she draws.
-- How close is "about as often"? It's taken to be within 5 turns in 100 steps. A background that's
-  small or cramped may not allow that, and the maze is then made anyway.
+- How close is "about as often"? It's taken to be within 5 turns in 100 steps. That needs enough room,
+  which is 50 cells of background (`.` in the preview), of any shape. With fewer, one turn can count
+  for more than 5 in 100, and the closest maze that was found is made anyway.
 
 ## Rules that must always hold
 1. My maze has exactly one solution. No false passage is a shortcut.
 2. The solution goes from border to border, through every dark cell exactly once.
 3. Every light cell that the solution uses is counted, and shown in the preview.
-4. The background is all dead ends that I can walk into, and they turn about as often as the solution.
+4. The background is all dead ends that I can walk into, and if it has 50 cells or more, they turn
+   about as often as the solution.
 5. The maze that I print has those very walls and no shading, and the reveal shades its solution.
 6. I'm never left with a maze beside another maze's reveal, and my picture is never overwritten.
 
@@ -24,6 +26,8 @@
   few more light cells. A picture with many thin branches may get them side by side.
 - A turn is a step in another direction than the one before. The step off the route into a false
   passage isn't counted.
+- False passages are long where that lets them turn as often as the route. Where it doesn't, as
+  among stripes or on a chessboard, they're shorter and fork more.
 - The reveal shades the route's light cells paler than its dark ones.
 - A picture that's all dark has no false passages.
 - The folder is made if it's missing. A run that's stopped while it saves may leave a maze with no

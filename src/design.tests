@@ -1,4 +1,4 @@
-import ./grid { Side }
+import ./grid { Grid, Side }
 import ./picture
 import ./samples { Noise }
 import ./turns
@@ -7,8 +7,7 @@ fn Maze.ways_out(self, cell: Int) -> List<Int> {
   Side.all.filter_map(side => @grid.beside(cell, side)).filter(next => @is_open(cell, next))
 }
 
-test "every cell can be reached, and by only one way" (noise: Noise) {
-  made = make(noise.picture(), noise.seed)
+fn expect_one_way_to_each_cell(made: Maze) {
   var seen = Set<Int>(), waiting: List<(Int, Int)> = [(made.route.cells[0], -1)]
   while waiting.pop() is some((cell, behind)) {
     expect not seen.has(cell)
@@ -19,6 +18,10 @@ test "every cell can be reached, and by only one way" (noise: Noise) {
   }
 
   expect seen.size == made.grid.size()
+}
+
+test "every cell can be reached, and by only one way" (noise: Noise) {
+  expect_one_way_to_each_cell(make(noise.picture(), noise.seed))
 }
 
 // A stroke of one pixel, whose route has little choice of where to turn, on a roomy background.
@@ -42,6 +45,65 @@ test "a vast background can be as straight as the way to a lone dot" {
   blank = "{".".repeat(121)}\n".repeat(60)
   made = make(picture.parse("{blank}{".".repeat(60)}#\n{blank}"), 1)
   expect_like_turns(made)
+}
+
+// NOTES.md promises like turns wherever this many cells are off the route.
+const enough_room = 50
+
+fn expect_like_turns_given_room(made: Maze) {
+  if made.grid.size() - made.route.cells.size >= enough_room { expect_like_turns(made) }
+}
+
+test "any picture with enough room gets like turns" (noise: Noise) {
+  expect_like_turns_given_room(make(noise.picture(), noise.seed))
+}
+
+// Regular pictures, which leave pockets and lanes whose walls force turns or rule them out.
+type Pattern = chessboard | dots | stripes | lattice | corner
+
+fn Pattern.is_dark(self, x: Int, y: Int, spacing: Int) -> Bool {
+  match self {
+    :chessboard => (x + y) % 2 == 0
+    :dots => x % spacing == 0 and y % spacing == 0
+    :stripes => x % spacing == 0
+    :lattice => x % spacing == 0 or y % spacing == 0
+    :corner => x == 0 and y == 0
+  }
+}
+
+fn Pattern.picture(self, pixels: Grid, spacing: Int) -> Picture {
+  picture.parse(pixels.draw(pixel => {
+    if @is_dark(pixels.x(pixel), pixels.y(pixel), spacing) { '#' } else { '.' }
+  }))
+}
+
+type Spacing = Int where 2 <= it <= 6
+
+test "any pattern with enough room gets like turns" (
+  pattern: Pattern,
+  width: samples.Length,
+  height: samples.Length,
+  spacing: Spacing,
+  seed: Int,
+) {
+  made = make(pattern.picture(Grid { width, height }, spacing), seed)
+  expect_one_way_to_each_cell(made)
+  expect_like_turns_given_room(made)
+}
+
+test "large patterns get like turns, where long passages alone would miss" {
+  made = make(each(Pattern.all).picture(Grid { width: 40, height: 40 }, 4), 1)
+  expect_one_way_to_each_cell(made)
+  expect_like_turns(made)
+}
+
+fn two_dots() -> Text {
+  (blank, dot) = ("{".".repeat(21)}\n", "{".".repeat(14)}#\n")
+  "{blank.repeat(10)}{dot}{blank.repeat(23)}{dot}"
+}
+
+test "a narrow background can be as straight as a route that hardly turns" {
+  expect_like_turns(make(picture.parse(two_dots()), each(0..20)))
 }
 
 test "false passages are long, and the route has many forks" {

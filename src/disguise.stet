@@ -9,6 +9,7 @@ import ./turns { Turns, is_turn }
 
 const max_attempts = 12
 const close_enough = 0.01
+const tolerance = 0.05  // what "about as often" is taken to mean
 
 // How much a passage wants to enter a cell that has 0, 1, 2 or 3 undug neighbors. Taking the
 // cramped cells first leaves few pockets, which could only be filled by short stubs.
@@ -21,23 +22,35 @@ const fork_chance = 0.15
 const steering = 1.3
 const max_steering_turns = 25.0
 
+// A strict digger lets its passages get this many turns ahead of its aim, or behind it.
+const slack_turns = 1.0
+
 // Digs every cell that's off the route.
 //
+// Long passages hide the route best, but the walls that they run into can force too many turns on
+// them, or too few. Only then does a strict digger try, whose passages are shorter.
+pub fn fill(bare: Maze, edit rng: Rng) -> Maze {
+  long = closest_attempt(bare, edit rng, is_strict: false)
+  if long.miss <= tolerance { return long.maze }
+
+  short = closest_attempt(bare, edit rng, is_strict: true)
+  if short.miss < long.miss { short.maze } else { long.maze }
+}
+
+// `miss` is how far the false passages' share of turns is from the route's.
+data Attempt { maze: Maze, miss: F64 }
+
 // The last pockets leave no choice of direction, so an attempt can miss its aim. The next one then
 // aims off by as much the other way, and the closest is kept.
-pub fn fill(bare: Maze, edit rng: Rng) -> Maze {
+fn closest_attempt(bare: Maze, edit rng: Rng, is_strict: Bool) -> Attempt {
   target = turns.on_route(bare).rate() else panic("a route has at least one pixel's four cells")
-  var best = bare, least_miss = F64.infinity(), aim = target
+  var best = Attempt { maze: bare, miss: F64.infinity() }, aim = target
   for _ in 0..max_attempts {
-    var digger = Digger { maze: bare, aim }
+    var digger = Digger { maze: bare, is_on_route: bare.route_flags(), aim, is_strict }
     digger.dig_all(edit rng)
-    rate = turns.off_route(digger.maze).rate() else return digger.maze
+    rate = turns.off_route(digger.maze).rate() else return Attempt { maze: digger.maze, miss: 0.0 }
     miss = (rate - target).abs()
-    if miss < least_miss {
-      best = digger.maze
-      least_miss = miss
-    }
-
+    if miss < best.miss { best = Attempt { maze: digger.maze, miss } }
     if miss <= close_enough { break }
     aim += target - rate
   }
@@ -45,7 +58,14 @@ pub fn fill(bare: Maze, edit rng: Rng) -> Maze {
   best
 }
 
-type Digger { maze: Maze, aim: F64, tally: Turns = Turns {} }
+// A strict digger ends a passage where its only way on would lead further from the aim.
+type Digger {
+  maze: Maze,
+  is_on_route: List<Bool>,
+  aim: F64,
+  is_strict: Bool,
+  tally: Turns = Turns {},
+}
 
 // The growing end of a false passage.
 data Tip { behind: Int, here: Int }
@@ -59,21 +79,37 @@ fn Digger.dig_all(edit self, edit rng: Rng) {
   }
 
   // Whatever they leave is filled by one passage at a time, from any cell that's been dug.
-  var starts = @grow(tips, edit rng)
+  var starts = @grow(tips, edit rng), put_off = Deque<Int>()
   starts.extend(@maze.route.cells)
-  while starts.size > 0 {
-    place = rng.below(starts.size)
-    if @branch(starts[place], edit rng) is some(tip) {
-      starts.extend(@grow([tip], edit rng))
+  loop {
+    if starts.size > 0 {
+      place = rng.below(starts.size)
+      if @branch(starts[place], edit rng) is some(tip) {
+        starts.extend(@grow([tip], edit rng))
+      } else {
+        start = starts.swap_remove(place)
+        if @is_strict { put_off.push_back(start) }
+      }
     } else {
-      _ = starts.swap_remove(place)
+      // Every cell has to be dug in the end, even by a step that a strict digger has refused. The
+      // oldest go first, since newer ones would cut across them and force yet more turns.
+      start = put_off.pop_front() else return
+      first = rng.choice(@undug_around(start)) else continue
+      tip = @fork(start, first)
+      starts = @grow([tip], edit rng) + [start]
     }
   }
 }
 
-// Begins a passage from a dug cell, if there's room.
+// Begins a passage from a dug cell, if there's a step to take.
 fn Digger.branch(edit self, start: Int, edit rng: Rng) -> Tip? {
-  first = try rng.choice(@undug_around(start))
+  first = try rng.choice(@choices(start))
+  @fork(start, first)
+}
+
+fn Digger.fork(edit self, start: Int, first: Int) -> Tip {
+  // Long passages have too few forks to steer by.
+  if @is_strict and not @is_on_route[start] { @tally.add(@would_turn(start, first)) }
   @maze.dig(start, first)
   Tip { behind: start, here: first }
 }
@@ -92,7 +128,7 @@ fn Digger.grow(edit self, tips: [Tip], edit rng: Rng) -> List<Int> {
 
 // Digs a passage one cell further, or returns none if it ends here.
 fn Digger.advance(edit self, tip: Tip, edit rng: Rng) -> Tip? {
-  choices = @undug_around(tip.here)
+  choices = @choices(tip.here)
   weights = choices.map(next => @weight(next, is_turn(tip.behind, tip.here, next)))
   next = choices[try rng.weighted(weights)]
   @tally.add(is_turn(tip.behind, tip.here, next))
@@ -105,8 +141,26 @@ fn Digger.weight(self, next: Int, would_turn: Bool) -> F64 {
   share = @aim.clamp(0.001, 0.999)  // Neither choice is ruled out, as it may be the only one.
   if not would_turn { return weight * (1.0 - share) }
 
-  turns_behind = @aim * F64(@tally.steps) - F64(@tally.turns)
-  weight * share * steering.pow(turns_behind.clamp(-max_steering_turns, max_steering_turns))
+  weight * share * steering.pow(@turns_behind().clamp(-max_steering_turns, max_steering_turns))
+}
+
+fn Digger.turns_behind(self) -> F64 { @aim * F64(@tally.steps) - F64(@tally.turns) }
+
+// The cells that a passage may enter next. A step off the route isn't counted, so any will do.
+fn Digger.choices(self, cell: Int) -> List<Int> {
+  if not @is_strict or @is_on_route[cell] { return @undug_around(cell) }
+  @undug_around(cell).filter(next => {
+    if @would_turn(cell, next) {
+      @turns_behind() > -slack_turns
+    } else {
+      @turns_behind() < slack_turns
+    }
+  })
+}
+
+fn Digger.would_turn(self, cell: Int, next: Int) -> Bool {
+  behind = @maze.before(cell) else panic("a false passage leads back to the route")
+  is_turn(behind, cell, next)
 }
 
 fn Digger.undug_around(self, cell: Int) -> List<Int> {

@@ -65,6 +65,13 @@ pub fn Maze.has_wall(self, cell: Int, side: Side) -> Bool {
 
 pub fn Maze.is_dug(self, cell: Int) -> Bool { cell == @route.cells[0] or @before(cell) is not none }
 
+// Returns a flag for each cell, which is set if it's on the route.
+pub fn Maze.route_flags(self) -> List<Bool> {
+  var flags = List.filled(@grid.size(), false)
+  for cell in @route.cells { flags[cell] = true }
+  flags
+}
+
 // Opens a passage into a cell that's still walled on all sides.
 pub fn Maze.dig(edit self, from: Int, to: Int) {
   require @is_dug(from), not @is_dug(to), @grid.distance(from, to) == 1

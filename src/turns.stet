@@ -25,9 +25,7 @@ pub fn on_route(maze: Maze) -> Turns {
 
 // Counts each step from one false cell to the next, walking away from the route.
 pub fn off_route(maze: Maze) -> Turns {
-  var is_on_route = List.filled(maze.grid.size(), false)
-  for cell in maze.route.cells { is_on_route[cell] = true }
-
+  is_on_route = maze.route_flags()
   var tally = Turns {}
   for cell in 0..maze.grid.size() {
     middle = maze.before(cell) else continue
