@@ -30,5 +30,7 @@
   among stripes or on a chessboard, they're shorter and fork more.
 - The reveal shades the route's light cells paler than its dark ones.
 - A picture that's all dark has no false passages.
+- If the folder's maze.svg or reveal.svg can be read as a picture, it may be the one that was piped
+  in, so the run is refused and changes neither. It's refused too if one of them can't be read.
 - The folder is made if it's missing. A run that's stopped while it saves may leave a maze with no
   reveal, and running it again makes both.

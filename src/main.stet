@@ -18,6 +18,16 @@ Options is cli.Cli { picture as "PICTURE", folder as "FOLDER", seed as "--seed N
 
 type PictureInTheWay {}
 
+// A picture that was piped in has no name to compare, so this goes by what the file holds. No
+// drawing can be read as a picture.
+fn holds_picture(file: Path, source: Path?) -> Bool {
+  if source is some(named) and io.is_same_file(named, file) { return true }
+  if io.stat(file)?.kind != :file { return false }  // Reading a named pipe would wait forever.
+  contents = io.read(file)
+  _ = picture.parse(contents) catch _ { return false }
+  true
+}
+
 // The old reveal goes first and the new one comes last, so however a run ends, a reveal that's in
 // the folder belongs to the maze beside it.
 fn save_pair(source: Path?, folder: Path, puzzle: Str, solved: Str) {
@@ -25,8 +35,7 @@ fn save_pair(source: Path?, folder: Path, puzzle: Str, solved: Str) {
   solved_file: Path = "{folder}/reveal.svg"
   io.make_folders(folder)
   _lock = io.lock("{folder}/")
-  if source is some(file)
-      and (io.is_same_file(file, puzzle_file) or io.is_same_file(file, solved_file)) {
+  if holds_picture(puzzle_file, source) or holds_picture(solved_file, source) {
     fail PictureInTheWay {}
   }
 

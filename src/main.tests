@@ -66,6 +66,25 @@ test "the picture is never overwritten" with scenarios {
   })
 }
 
+test "a picture that's piped in is never overwritten, and nor is the other file" with scenarios {
+  (name, other) = each(("maze.svg", "reveal.svg"), ("reveal.svg", "maze.svg"))
+  with_tool(() => {
+    write_file(name, "#.\r\n")
+    write_file(other, "<svg/>")
+    expect run_command("- .", input: each("#.\r\n", "#.\n"))
+      == refusal(2, "saving there would overwrite the picture")
+    expect read_file(name) == "#.\r\n" and read_file(other) == "<svg/>"
+  })
+}
+
+test "earlier drawings are replaced" with scenarios {
+  with_tool(() => {
+    expect run_command("dot.txt card").exit_code == 0
+    expect run_command(each("bar.txt card", "- card"), input: "###").exit_code == 0
+    expect saved_in("card") == drawings_of("###", 1)
+  })
+}
+
 test "whatever fails, a reveal belongs to the maze beside it" with scenarios {
   with_tool(() => {
     expect run_command("dot.txt card").exit_code == 0
