@@ -30,6 +30,8 @@ const slack_turns = 1.0
 // Long passages hide the route best, but the walls that they run into can force too many turns on
 // them, or too few. Only then does a strict digger try, whose passages are shorter.
 pub fn fill(bare: Maze, edit rng: Rng) -> Maze {
+  claim result.grid == bare.grid and result.route == bare.route
+
   long = closest_attempt(bare, edit rng, is_strict: false)
   if long.miss <= tolerance { return long.maze }
 
@@ -43,6 +45,8 @@ data Attempt { maze: Maze, miss: F64 }
 // The last pockets leave no choice of direction, so an attempt can miss its aim. The next one then
 // aims off by as much the other way, and the closest is kept.
 fn closest_attempt(bare: Maze, edit rng: Rng, is_strict: Bool) -> Attempt {
+  claim result.maze.grid == bare.grid and result.maze.route == bare.route
+
   target = turns.on_route(bare).rate() else panic("a route has at least one pixel's four cells")
   var best = Attempt { maze: bare, miss: F64.infinity() }, aim = target
   for _ in 0..max_attempts {

@@ -18,6 +18,11 @@ Options is cli.Cli { picture as "PICTURE", folder as "FOLDER", seed as "--seed N
 
 type PictureInTheWay {}
 
+// Nothing is replaced or removed without first being looked at, and found not to be a picture.
+claim before io.save(file, _, _) { holds_picture(file, _) returned false }
+claim before io.remove(file, _) { holds_picture(file, _) returned false }
+claim never uses files except [files.read, io.make_folders, io.lock, io.save, io.remove]
+
 // A picture that was piped in has no name to compare, so this goes by what the file holds. No
 // drawing can be read as a picture.
 fn holds_picture(file: Path, source: Path?) -> Bool {
