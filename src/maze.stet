@@ -7,6 +7,18 @@ import ./route { Route }
 // it goes. There are no other passages, which is why there can't be a second way to any cell.
 pub type Maze { pub readonly grid: Grid, pub readonly route: Route, came_from: List<Int?> }
   claim is_laid(@route.cells, @came_from)
+  claim joins_only_neighbors(@grid, @came_from)
+
+  // The route goes from border to border, and its doors face outward.
+  claim @route.cells.size >= 2
+    and @grid.is_at_border(@route.cells[0], @route.entrance)
+    and @grid.is_at_border(@route.cells[@route.cells.size - 1], @route.exit)
+
+spec fn joins_only_neighbors(grid: Grid, came_from: [Int?]) -> Bool {
+  came_from.size == grid.width * grid.height and every cell, link in came_from {
+    if link is some(behind) { grid.are_side_by_side(behind, cell) }
+  }
+}
 
 spec fn is_laid(cells: [Int], came_from: [Int?]) -> Bool {
   cells.size > 0
@@ -34,6 +46,7 @@ pub fn Maze.new(picture: Picture, route: Route) -> Maze? {
   var came_from = List<Int?>.filled(grid.size(), none)
   for i in 1..cells.size {
     invariant came_from.size == grid.size() and is_laid(cells[..i], came_from)
+    invariant joins_only_neighbors(grid, came_from)
     invariant every cell in 0..came_from.size {
       if came_from[cell] is not none { cells.has(cell) }
     }
@@ -91,6 +104,29 @@ pub spec fn Maze.is_solution(self, walk: [Int]) -> Bool {
     }
 }
 
+// No passage jumps over a cell, cuts a corner or wraps around the grid's edge.
+pub proof fn passages_join_neighbors(maze: Maze, a: Int, b: Int) {
+  claim if maze.is_open(a, b) { maze.grid.are_side_by_side(a, b) }
+}
+
+// Inside the maze, there's a wall exactly where there's no passage.
+pub proof fn walls_match_passages(maze: Maze, cell: Int, side: Side, neighbor: Int) {
+  require maze.grid.touches(cell, side, neighbor)
+  claim maze.has_wall(cell, side) == not maze.is_open(cell, neighbor)
+}
+
+// The outer wall has just two gaps, which are at the two ends of the route.
+pub proof fn has_two_doors(maze: Maze, cell: Int, side: Side) {
+  require maze.grid.has(cell), maze.grid.is_at_border(cell, side)
+
+  spec first = maze.route.cells[0]
+  spec last = maze.route.cells[maze.route.cells.size - 1]
+  claim first != last
+  claim maze.has_wall(cell, side)
+    == not ((cell == first and side == maze.route.entrance)
+      or (cell == last and side == maze.route.exit))
+}
+
 // Whatever has been dug, the route solves the maze, and nothing else does.
 pub proof fn has_one_solution(maze: Maze, walk: [Int]) {
   claim maze.is_solution(walk) == (walk == maze.route.cells)
@@ -99,6 +135,35 @@ pub proof fn has_one_solution(maze: Maze, walk: [Int]) {
     leads_away(maze, walk, walk.size - 1)
     meet_only_if_equal(walk, maze.route.cells, maze.came_from)
   }
+}
+
+// The same, for someone who sees only the walls. She goes in by one gap and out by the other, and
+// leaves each cell of her walk by a side that has no wall.
+pub proof fn walls_leave_one_solution(maze: Maze, walk: [Int], way_in: Side, sides: [Side]) {
+  spec grid = maze.grid
+  spec last = walk.size - 1
+
+  require walk.size > 0, sides.size == walk.size, every cell in walk { grid.has(cell) }
+  require grid.is_at_border(walk[0], way_in), grid.is_at_border(walk[last], sides[last])
+  require walk[0] != walk[last] or way_in != sides[last]
+  require every i in 0..last { grid.touches(walk[i], sides[i], walk[i + 1]) }
+  require every j in 0..walk.size {
+    every i in 0..j { walk[i] != walk[j] }
+  }
+
+  require not maze.has_wall(walk[0], way_in),
+    every i in 0..walk.size { not maze.has_wall(walk[i], sides[i]) }
+
+  claim walk == maze.route.cells or walk.reversed() == maze.route.cells
+
+  has_two_doors(maze, walk[0], way_in)
+  has_two_doors(maze, walk[last], sides[last])
+  prove every i in 1..walk.size { maze.is_open(walk[i - 1], walk[i]) } by {
+    walls_match_passages(maze, walk[i - 1], sides[i - 1], walk[i])
+  }
+
+  has_one_solution(maze, walk)
+  has_one_solution(maze, walk.reversed())
 }
 
 // A solution can't step toward the entrance, since that would be back to the cell that it just
