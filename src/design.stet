@@ -11,7 +11,14 @@ pub fn make(picture: Picture, seed: Int) -> Maze {
     if picture.darkens(cell) { result.route.cells.has(cell) }
   }
 
+  claim every cell in 0..result.grid.size() { result.is_dug(cell) }
+
   var rng = random.new(seed)
   bare = Maze.new(picture, route.wind(picture, edit rng)) else panic("the route breaks a rule")
-  disguise.fill(bare, edit rng)
+  maze = disguise.fill(bare, edit rng)
+  for cell in 0..maze.grid.size() {
+    if not maze.is_dug(cell) { panic("a cell is walled off") }
+  }
+
+  maze
 }

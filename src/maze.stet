@@ -5,14 +5,40 @@ import ./route { Route }
 
 // Each cell has at most one passage that leads back toward the entrance, and `came_from` says where
 // it goes. There are no other passages, which is why there can't be a second way to any cell.
-pub type Maze { pub readonly grid: Grid, pub readonly route: Route, came_from: List<Int?> }
+pub type Maze {
+  pub readonly grid: Grid,
+  pub readonly route: Route,
+  came_from: List<Int?>,
+  depths: ProofOnly<Depths>,
+}
   claim is_laid(@route.cells, @came_from)
   claim joins_only_neighbors(@grid, @came_from)
+  claim leads_back(@came_from, @route.cells[0], @depths)
 
   // The route goes from border to border, and its doors face outward.
   claim @route.cells.size >= 2
     and @grid.is_at_border(@route.cells[0], @route.entrance)
     and @grid.is_at_border(@route.cells[@route.cells.size - 1], @route.exit)
+
+// For each dug cell, a number that gets smaller on the way back to the entrance.
+spec data Depths { of: List<Int> }
+
+spec fn leads_back(came_from: [Int?], entrance: Int, depths: Depths) -> Bool {
+  depths.of.size == came_from.size
+    and (every depth in depths.of { depth >= 0 })
+    and every cell, link in came_from {
+      if link is some(behind) {
+        0 <= behind < came_from.size
+          and (behind == entrance or came_from[behind] is not none)
+          and depths.of[behind] < depths.of[cell]
+      }
+    }
+}
+
+spec fn Depths.after_step(self, from: Int, to: Int) -> Depths {
+  if not (0 <= from < @of.size and 0 <= to < @of.size) { return self }
+  Depths { of: @of.with_item_at(to, @of[from] + 1) }
+}
 
 spec fn joins_only_neighbors(grid: Grid, came_from: [Int?]) -> Bool {
   came_from.size == grid.width * grid.height and every cell, link in came_from {
@@ -44,9 +70,10 @@ pub fn Maze.new(picture: Picture, route: Route) -> Maze? {
   if grid.beside(route.last_cell(), route.exit) is not none { return none }
 
   var came_from = List<Int?>.filled(grid.size(), none)
+  spec var depths = Depths { of: range_list(0, came_from.size) }
   for i in 1..cells.size {
     invariant came_from.size == grid.size() and is_laid(cells[..i], came_from)
-    invariant joins_only_neighbors(grid, came_from)
+    invariant joins_only_neighbors(grid, came_from) and leads_back(came_from, cells[0], depths)
     invariant every cell in 0..came_from.size {
       if came_from[cell] is not none { cells.has(cell) }
     }
@@ -54,13 +81,14 @@ pub fn Maze.new(picture: Picture, route: Route) -> Maze? {
     if cells[i] == cells[0] or came_from[cells[i]] is not none { return none }
     if grid.distance(cells[i - 1], cells[i]) != 1 { return none }
     came_from[cells[i]] = cells[i - 1]
+    spec depths = depths.after_step(cells[i - 1], cells[i])
   }
 
   for cell in 0..grid.size() {
     if picture.is_dark_cell(cell) and cell != cells[0] and came_from[cell] is none { return none }
   }
 
-  Maze { grid, route, came_from }
+  Maze { grid, route, came_from, depths: proof_only(depths) }
 }
 
 // Returns the cell before this one on the way from the entrance.
@@ -91,6 +119,7 @@ pub fn Maze.dig(edit self, from: Int, to: Int) {
   claim @route == old @route and @grid == old @grid
 
   @came_from[to] = from
+  @depths = proof_only(@depths.after_step(from, to))
 }
 
 // A way through open passages from the entrance to the exit, which never repeats a cell.
@@ -102,6 +131,30 @@ pub spec fn Maze.is_solution(self, walk: [Int]) -> Bool {
     and every j in 0..walk.size {
       every i in 0..j { walk[i] != walk[j] }
     }
+}
+
+// A way through open passages from the entrance to this cell.
+pub spec fn Maze.is_way_to(self, cell: Int, walk: [Int]) -> Bool {
+  walk.size > 0
+    and walk[0] == @route.cells[0]
+    and walk[walk.size - 1] == cell
+    and every i in 1..walk.size { @is_open(walk[i - 1], walk[i]) }
+}
+
+// Follows `came_from` back from a cell, and returns the cells that it passes, entrance first.
+pub spec fn Maze.way_to(self, cell: Int) -> [Int] {
+  decreases @depths.of.get(cell) else 0
+
+  if @came_from.get(cell) is some(some(behind)) { @way_to(behind) + [cell] } else { [cell] }
+}
+
+// Whatever has been dug can be walked into from the entrance.
+pub proof fn dug_cells_can_be_reached(maze: Maze, cell: Int) {
+  require maze.is_dug(cell)
+  claim maze.is_way_to(cell, maze.way_to(cell))
+  decreases maze.depths.of.get(cell) else 0
+
+  if maze.before(cell) is some(behind) { dug_cells_can_be_reached(maze, behind) }
 }
 
 // No passage jumps over a cell, cuts a corner or wraps around the grid's edge.
