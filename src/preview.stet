@@ -1,6 +1,6 @@
 // Shows what the shaded solution will look like, and how far it strays from the picture.
 import ./grid { Grid }
-import ./maze { Maze }
+import ./maze { Maze, has_one_solution }
 import ./picture { Picture }
 import ./turns { Turns }
 
@@ -18,14 +18,45 @@ pub type Preview {
 }
 
 pub fn of(picture: Picture, maze: Maze) -> Preview {
-  claim result.marks.size == maze.grid.size()
+  // It has to be the picture that the maze was made from.
+  proved require maze.grid == picture.cells()
+  proved require every cell in 0..maze.grid.size() {
+    if picture.darkens(cell) { maze.route.cells.has(cell) }
+  }
+
+  claim result.grid == maze.grid and result.marks.size == maze.grid.size()
+  claim every cell, mark in result.marks { (mark == :dark) == picture.darkens(cell) }
   claim every cell, mark in result.marks {
     (mark == :borrowed) == (maze.route.cells.has(cell) and not picture.darkens(cell))
   }
 
+  // The first count is of the picture's dark cells, and so is the number that the route visits.
+  claim result.count(:dark) == range_list(0, maze.grid.size()).count(cell => picture.darkens(cell))
+  claim result.count(:dark) == maze.route.cells.count(cell => picture.darkens(cell))
+  claim result.count(:borrowed) == maze.route.cells.count(cell => not picture.darkens(cell))
+
   grid = maze.grid
+  proof has_one_solution(maze, maze.route.cells)
   var marks = List.filled(grid.size(), Mark.background)
-  for cell in maze.route.cells {
+  for at, cell in maze.route.cells {
+    spec done = maze.route.cells[..at]
+
+    invariant marks.size == grid.size()
+    invariant every each, mark in marks {
+      mark
+        == if not done.has(each) {
+          :background
+        } else if picture.darkens(each) {
+          :dark
+        } else {
+          :borrowed
+        }
+    }
+
+    invariant marks.count(mark => mark == :dark) == done.count(each => picture.darkens(each))
+    invariant marks.count(mark => mark == :borrowed)
+      == done.count(each => not picture.darkens(each))
+
     marks[cell] = if picture.is_dark_cell(cell) { :dark } else { :borrowed }
   }
 
