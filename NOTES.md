@@ -14,6 +14,7 @@
 4. The background is all dead ends that I can walk into, and if it has 50 cells or more, they turn
    about as often as the solution.
 5. The maze that I print has those very walls and no shading, and the reveal shades its solution.
+   All of it is on the page, its passages are clear, and an arrow marks each door.
 6. I'm never left with a maze beside another maze's reveal, and my picture is never overwritten.
 
 ## Other rules that a user would notice

@@ -1,5 +1,7 @@
 import ./design
+import ./picture
 import ./preview
+import ./route { Route }
 import ./samples { Noise }
 
 // Reads back a named path, as the x, y, direction and length with which each of its parts begins.
@@ -56,4 +58,35 @@ test "the reveal is the same maze with just the route shaded" (noise: Noise) {
 
   expect shaded.sorted() == made.route.cells.sorted()
   expect strokes(drawing, "walls") == strokes(puzzle(made), "walls")
+}
+
+// test/look.py judges how any card looks. This pins one whole card, and which door is the entrance.
+//   0 1 2 3
+//   4 5 6 7
+test "a small card is drawn in full" {
+  hidden = picture.parse("#.")
+  route = Route { cells: [4, 0, 1, 5, 6], entrance: :west, exit: :south }
+  var made = Maze.new(hidden, route) else panic("the route is sound")
+  for (from, to) in [(6, 7), (7, 3), (3, 2)] { made.dig(from, to) }
+
+  top = """
+    <svg xmlns="http://www.w3.org/2000/svg" viewBox="-3 -3 10 8"
+      width="160" height="128">
+    """
+  paper = `<rect x="-3" y="-3" width="10" height="8" fill="#fff"/>`
+  shading = """
+    <path id="dark" fill="#e8506e" d="M0 0h2v1h-2zM0 1h2v1h-2z"/>
+    <path id="borrowed" fill="#f9ccd5" d="M2 1h1v1h-1z"/>
+    """
+  lines = """
+    <g fill="none" stroke="#2b2233" stroke-linecap="round" stroke-linejoin="round">
+    <path id="walls" stroke-width="0.18" d="M0 0h4M2 1h1M0 2h2M3 2h1M0 0v1M1 1v1M2 0v1M4 0v2"/>
+    <path stroke-width="0.14" transform="translate(0.5 1.5) rotate(180)" d="{arrow_in}"/>
+    <path stroke-width="0.14" transform="translate(2.5 1.5) rotate(90)" d="{arrow_out}"/>
+    </g>
+    </svg>
+    """
+  expect puzzle(made) == "{top}\n<title>Maze</title>\n{paper}\n{lines}\n"
+  expect solved(made, preview.of(hidden, made))
+    == "{top}\n<title>Maze, solved</title>\n{paper}\n{shading}\n{lines}\n"
 }
