@@ -41,9 +41,9 @@ read or save. There's no limit on size: a picture of 1,000 by 1,000 takes from 2
 **Proved**
 - The maze has exactly one way from its entrance to its exit that repeats no cell, and that's the
   route. No false passage can be a shortcut.
-- A passage joins only cells that are side by side. There's a wall wherever there's no passage, and
-  the outer wall has just two gaps, at the route's ends. So the walls leave that one solution too.
-  The proof stops at which sides of a cell have a wall. Writing those as SVG is only tested.
+- A passage joins only cells that are side by side. There's a wall exactly where there's no passage,
+  and the outer wall has just two gaps, at the route's ends. So the walls leave that one solution
+  too. The proof stops at which sides of a cell have a wall. Writing those as SVG is only tested.
 - Every cell that's been dug can be reached from the entrance.
 - The cells that are marked dark for the preview and the reveal are exactly the picture's, those
   marked as borrowed are exactly the route's light cells, and both counts are right. Printing the

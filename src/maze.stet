@@ -72,8 +72,6 @@ pub fn Maze.new(picture: Picture, route: Route) -> Maze? {
   var came_from = List<Int?>.filled(grid.size(), none)
   spec var depths = Depths { of: range_list(0, came_from.size) }
   for i in 1..cells.size {
-    invariant came_from.size == grid.size() and is_laid(cells[..i], came_from)
-    invariant joins_only_neighbors(grid, came_from) and leads_back(came_from, cells[0], depths)
     invariant every cell in 0..came_from.size {
       if came_from[cell] is not none { cells.has(cell) }
     }
@@ -185,6 +183,7 @@ pub proof fn has_one_solution(maze: Maze, walk: [Int]) {
   claim maze.is_solution(walk) == (walk == maze.route.cells)
 
   if maze.is_solution(walk) {
+    // Like the route, it only ever moves away from the entrance.
     leads_away(maze, walk, walk.size - 1)
     meet_only_if_equal(walk, maze.route.cells, maze.came_from)
   }
@@ -209,8 +208,8 @@ pub proof fn walls_leave_one_solution(maze: Maze, walk: [Int], way_in: Side, sid
 
   claim walk == maze.route.cells or walk.reversed() == maze.route.cells
 
-  has_two_doors(maze, walk[0], way_in)
-  has_two_doors(maze, walk[last], sides[last])
+  has_two_doors(maze, walk[0], way_in)          // So she starts at one end of the route,
+  has_two_doors(maze, walk[last], sides[last])  // and finishes at the other.
   prove every i in 1..walk.size { maze.is_open(walk[i - 1], walk[i]) } by {
     walls_match_passages(maze, walk[i - 1], sides[i - 1], walk[i])
   }

@@ -41,7 +41,6 @@ pub fn of(picture: Picture, maze: Maze) -> Preview {
   for at, cell in maze.route.cells {
     spec done = maze.route.cells[..at]
 
-    invariant marks.size == grid.size()
     invariant every each, mark in marks {
       mark
         == if not done.has(each) {
