@@ -1,5 +1,8 @@
 // These tests run the real main on a simulated machine.
-import server/scenarios { CommandResult, check_concurrent, read_file, run_command, write_file }
+import file_details
+import server/scenarios {
+  CommandResult, check_concurrent, main_host, read_file, run_command, write_file,
+}
 
 const dot_preview = """
   ..##
@@ -82,6 +85,30 @@ test "earlier drawings are replaced" with scenarios {
     expect run_command("dot.txt card").exit_code == 0
     expect run_command(each("bar.txt card", "- card"), input: "###").exit_code == 0
     expect saved_in("card") == drawings_of("###", 1)
+  })
+}
+
+fn make_link(target: Path, at: Path) {
+  main_host().edit_disk(disk => {
+    with Fs, Disk, FileInfo, FileControl = edit disk { file_details.make_symlink(target, at) }
+  })
+}
+
+test "the maze isn't shaded if its name is a link to the reveal" with scenarios {
+  with_tool(() => {
+    write_file("card/reveal.svg", "<svg/>")
+    make_link("reveal.svg", "card/maze.svg")
+    expect run_command("dot.txt card").exit_code == 2
+    expect read_file("card/maze.svg") != drawings_of(".#", 1).1
+  })
+}
+
+test "a link doesn't put the maze beside another card's reveal" with scenarios {
+  with_tool(() => {
+    expect run_command("dot.txt card/kept").exit_code == 0
+    make_link("kept/maze.svg", "card/maze.svg")
+    expect run_command("bar.txt card").exit_code == 2
+    expect saved_in("card/kept") == drawings_of(".#", 1)
   })
 }
 
