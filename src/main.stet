@@ -18,43 +18,50 @@ Options is cli.Cli { picture as "PICTURE", folder as "FOLDER", seed as "--seed N
 
 type PictureInTheWay {}
 
+const puzzle_name = "maze.svg"
+const solved_name = "reveal.svg"
+
 // Nothing is replaced or removed without first being looked at, and found not to be a picture.
-claim before io.save(file, _, _) { holds_picture(file, _) returned false }
-claim before io.remove(file, _) { holds_picture(file, _) returned false }
-claim never uses files except [files.read, io.make_folders, io.lock, io.save, io.remove]
+claim before io.Folder.save(_, name, _, _, _) { holds_picture(_, name) returned false }
+claim before io.Folder.remove(_, name, _) { holds_picture(_, name) returned false }
+
+// Files change only through an `io.Folder`, which follows no link to some other file.
+claim never uses files except [
+  files.read,
+  io.Folder.open_or_create,
+  io.Folder.lock,
+  io.Folder.save,
+  io.Folder.remove,
+]
 
 // A picture that was piped in has no name to compare, so this goes by what the file holds. No
 // drawing can be read as a picture.
-fn holds_picture(file: Path, source: Path?) -> Bool {
-  if source is some(named) and io.is_same_file(named, file) { return true }
-  if io.stat(file)?.kind != :file { return false }  // Reading a named pipe would wait forever.
-  contents = io.read(file)
+fn holds_picture(folder: io.Folder, name: Str) -> Bool {
+  if folder.stat(name)?.kind != :file { return false }  // Reading a named pipe would wait forever.
+  contents = folder.read(name)
   _ = picture.parse(contents) catch _ { return false }
   true
 }
 
 // The old reveal goes first and the new one comes last, so however a run ends, a reveal that's in
 // the folder belongs to the maze beside it.
-fn save_pair(source: Path?, folder: Path, puzzle: Str, solved: Str) {
-  puzzle_file: Path = "{folder}/maze.svg"
-  solved_file: Path = "{folder}/reveal.svg"
-  io.make_folders(folder)
-  _lock = io.lock("{folder}/")
-  if holds_picture(puzzle_file, source) or holds_picture(solved_file, source) {
+fn save_pair(path: Path, puzzle: Str, solved: Str) {
+  folder = io.Folder.open_or_create(path)
+  _lock = folder.lock()
+  if holds_picture(folder, puzzle_name) or holds_picture(folder, solved_name) {
     fail PictureInTheWay {}
   }
 
-  io.remove(solved_file)
-  io.save(puzzle_file, puzzle)
-  io.save(solved_file, solved)
+  folder.remove(solved_name)
+  folder.save(puzzle_name, puzzle)
+  folder.save(solved_name, solved)
 }
 
 fn run(options: Options) {
-  source = options.picture.path()
-  hidden = picture.parse(io.reader_or_stdin(source).read_all())
+  hidden = picture.parse(io.reader_or_stdin(options.picture.path()).read_all())
   maze = design.make(hidden, options.seed)
   shown = preview.of(hidden, maze)
-  save_pair(source, options.folder.path(), svg.puzzle(maze), svg.solved(maze, shown))
+  save_pair(options.folder.path(), svg.puzzle(maze), svg.solved(maze, shown))
   io.write_stdout(shown.text())
 }
 
