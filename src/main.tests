@@ -3,6 +3,7 @@ import file_details
 import server/scenarios {
   CommandResult, check_concurrent, main_host, read_file, run_command, write_file,
 }
+import ./samples
 
 const dot_preview = """
   ..##
@@ -109,6 +110,15 @@ test "a link doesn't put the maze beside another card's reveal" with scenarios {
     make_link("kept/maze.svg", "card/maze.svg")
     expect run_command("bar.txt card").exit_code == 2
     expect saved_in("card/kept") == drawings_of(".#", 1)
+  })
+}
+
+test "a full disk doesn't cost the earlier card its reveal" with scenarios {
+  with_tool(() => {
+    expect run_command("dot.txt card").exit_code == 0
+    main_host().edit_disk(disk => { disk.free_bytes = 0 })
+    expect run_command("- card", input: samples.heart).exit_code == 2
+    expect saved_in("card") == drawings_of(".#", 1)
   })
 }
 
