@@ -122,6 +122,54 @@ test "a full disk doesn't cost the earlier card its reveal" with scenarios {
   })
 }
 
+fn all_files() -> Map<Text, List<u8>> { main_host().edit_disk(disk => copy disk.files) }
+
+test "with any amount of room, a run saves both drawings or changes nothing" with scenarios {
+  (puzzle, solved) = drawings_of("###", 1)
+  needed = "{puzzle else ""}{solved else ""}".size
+  room = needed * each(0..=8) / 8
+  with_tool(() => {
+    expect run_command("dot.txt card").exit_code == 0
+    before = all_files()
+    main_host().edit_disk(disk => { disk.free_bytes = room })
+    if room == needed {
+      expect run_command("bar.txt card").exit_code == 0 and saved_in("card") == (puzzle, solved)
+    } else {
+      expect run_command("bar.txt card").exit_code == 2 and all_files() == before
+    }
+  })
+}
+
+type Obstacle = read_only | folder | pipe | link | broken_link
+
+fn Obstacle.put_at(self, file: Path) {
+  main_host().edit_disk(disk => {
+    if self != :read_only { _ = disk.files.swap_remove("{file}") }
+    with Fs, Disk, FileInfo, FileControl = edit disk {
+      match self {
+        :read_only => file_details.chmod(file, 0o444)
+        :folder => { Fs.folders["{file}"] = true }
+        :pipe => file_details.make_pipe(file, 0o644)
+        :link => file_details.make_symlink("notes.txt", file)
+        :broken_link => file_details.make_symlink("missing.txt", file)
+      }
+    }
+  })
+}
+
+test "if either drawing can't be replaced, nothing changes" with scenarios {
+  (name, obstacle) = (each("maze.svg", "reveal.svg"), each(Obstacle.all))
+  with_tool(() => {
+    expect run_command("dot.txt card").exit_code == 0
+    write_file("card/notes.txt", "Happy birthday")
+    obstacle.put_at("card/{name}")
+    before = all_files()
+    outcome = run_command("bar.txt card")
+    expect outcome.exit_code == 2 and outcome.stderr.contains("card/{name}")
+    expect all_files() == before
+  })
+}
+
 test "whatever fails, a reveal belongs to the maze beside it" with scenarios {
   with_tool(() => {
     expect run_command("dot.txt card").exit_code == 0
