@@ -16,6 +16,7 @@
 5. The maze that I print has those very walls and no shading, and the reveal shades its solution.
    All of it is on the page, its passages are clear, and an arrow marks each door.
 6. I'm never left with a maze beside another maze's reveal, and my picture is never overwritten.
+7. A run that finds no room for both drawings, or may not replace one, leaves my folder as it was.
 
 ## Other rules that a user would notice
 - `X`, `x`, `*`, `@`, `1` and `█` are dark too, and a space and `0` are light. Any other character is
@@ -33,5 +34,7 @@
 - A picture that's all dark has no false passages.
 - If the folder's maze.svg or reveal.svg can be read as a picture, it may be the one that was piped
   in, so the run is refused and changes neither. It's refused too if one of them can't be read.
-- The folder is made if it's missing. A run that's stopped while it saves may leave a maze with no
-  reveal, and running it again makes both.
+- A maze.svg or reveal.svg that's read-only, or is a link, a folder or a pipe, is never replaced, and
+  the run is refused. The folder itself may be a link, and is made if it's missing.
+- A run that's stopped, or whose disk breaks, just as the drawings are put in place may leave a maze
+  with no reveal. Running it again makes both.

@@ -50,6 +50,8 @@ read or save. There's no limit on size: a picture of 1,000 by 1,000 takes from 2
   marks and the counts is only tested.
 - No file is replaced or removed unless it's first been checked for a picture, and passed. That the
   check knows a picture when it sees one is only tested.
+- The earlier reveal isn't removed until both new drawings have been written out. That they're then
+  put in place in the right order is only tested.
 
 **Checked on every run,** before anything is saved
 - The route goes a step at a time from border to border, through every dark cell exactly once.
@@ -67,4 +69,5 @@ is always found is only tested.
 - The card is fit to print: nothing is cropped, the passages are clear, each door has its arrow, and
   the shading stands out. test/look.py paints the shapes itself, so no test uses a real viewer.
 - A crash, a failing disk or a second run never leaves a maze beside another maze's reveal.
+- A full disk, or a drawing that's read-only or a link, changes nothing in the folder.
 - A picture is never overwritten, whether it's named, redirected or piped in.

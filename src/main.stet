@@ -1,5 +1,6 @@
 // picture-maze PICTURE FOLDER [--seed N]
 import cli
+import file_changes { SaveBatch, SaveOptions }
 import io
 import system
 import ./design
@@ -22,15 +23,21 @@ const puzzle_name = "maze.svg"
 const solved_name = "reveal.svg"
 
 // Nothing is replaced or removed without first being looked at, and found not to be a picture.
-claim before io.Folder.save(_, name, _, _, _) { holds_picture(_, name) returned false }
+claim before SaveBatch.stage(_, _, name, _, _) { holds_picture(_, name) returned false }
 claim before io.Folder.remove(_, name, _) { holds_picture(_, name) returned false }
+
+// The earlier reveal is kept until both new drawings have been written out.
+claim before io.Folder.remove(_, _, _) {
+  SaveBatch.stage(name: puzzle_name) returned _ and SaveBatch.stage(name: solved_name) returned _
+}
 
 // Files change only through an `io.Folder`, which follows no link to some other file.
 claim never uses files except [
   files.read,
   io.Folder.open_or_create,
   io.Folder.lock,
-  io.Folder.save,
+  file_changes.save_many,
+  SaveBatch.stage,
   io.Folder.remove,
 ]
 
@@ -43,8 +50,9 @@ fn holds_picture(folder: io.Folder, name: Str) -> Bool {
   true
 }
 
-// The old reveal goes first and the new one comes last, so however a run ends, a reveal that's in
-// the folder belongs to the maze beside it.
+// Both drawings are written out before anything changes, so a refusal or a full disk costs nothing.
+// Then the old reveal goes first and the new one comes last, so however a run ends, a reveal that's
+// in the folder belongs to the maze beside it.
 fn save_pair(path: Path, puzzle: Str, solved: Str) {
   folder = io.Folder.open_or_create(path)
   _lock = folder.lock()
@@ -52,9 +60,15 @@ fn save_pair(path: Path, puzzle: Str, solved: Str) {
     fail PictureInTheWay {}
   }
 
-  folder.remove(solved_name)
-  folder.save(puzzle_name, puzzle)
-  folder.save(solved_name, solved)
+  // A batch puts its file in place as it ends.
+  options = SaveOptions { mode: 0o666, overwrite: :writable }
+  file_changes.save_many(last => {
+    last.stage(folder, solved_name, options, add => add(solved))
+    file_changes.save_many(first => {
+      first.stage(folder, puzzle_name, options, add => add(puzzle))
+      folder.remove(solved_name)
+    })
+  })
 }
 
 fn run(options: Options) {
