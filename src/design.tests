@@ -106,6 +106,29 @@ test "a narrow background can be as straight as a route that hardly turns" {
   expect_like_turns(make(picture.parse(two_dots()), each(0..20)))
 }
 
+fn strip_with_dots(pixels: Grid, dots: [Int]) -> Picture {
+  picture.parse(pixels.draw(pixel => if dots.has(pixel) { '#' } else { '.' }))
+}
+
+test "a long strip's passages are as straight as its route" {
+  (width, height, dots, seed) =
+    each((306, 1, (0, 305), 3), (2, 221, (0, 251), 5), (95, 2, (126, 189), 5))
+
+  expect_like_turns(make(strip_with_dots(Grid { width, height }, [dots.0, dots.1]), seed))
+}
+
+fn dashed_line(dash: Int, gap: Int, gaps: Int) -> Picture {
+  picture.parse(("#".repeat(dash) + ".".repeat(gap)).repeat(gaps) + "#")
+}
+
+test "a dashed line's gaps turn like its route, though they have few steps" {
+  expect_like_turns(make(dashed_line(60, 1, 25), each(6, 9, 45, 50)))
+}
+
+test "a maze isn't left with only stubs, if there's room for a false passage" {
+  expect turns.off_route(make(picture.parse("#.#.#"), each(0..40))).steps > 0
+}
+
 test "false passages are long, and the route has many forks" {
   made = make(picture.parse(each(samples.heart, samples.initials)), each(0..5))
   background = made.grid.size() - made.route.cells.size
