@@ -1,3 +1,4 @@
+import random
 import ./grid { Grid, Side }
 import ./picture
 import ./samples { Noise }
@@ -117,12 +118,39 @@ test "a long strip's passages are as straight as its route" {
   expect_like_turns(make(strip_with_dots(Grid { width, height }, [dots.0, dots.1]), seed))
 }
 
+type Breadth = Int where 1 <= it <= 4
+type StripLength = Int where 50 <= it <= 400
+
+test "any strip with a few dots gets like turns" (
+  breadth: Breadth,
+  length: StripLength,
+  seed: u32,
+) {
+  var rng = random.new(seed)
+  for pixels in [Grid { width: length, height: breadth }, Grid { width: breadth, height: length }] {
+    ends = [0, pixels.size() - 1]
+    dots = List.filled_by(2, _ => rng.below(pixels.size()))
+    for dark in [ends[..], dots, [0] + dots] {
+      expect_like_turns_given_room(make(strip_with_dots(pixels, dark), seed))
+    }
+  }
+}
+
 fn dashed_line(dash: Int, gap: Int, gaps: Int) -> Picture {
   picture.parse(("#".repeat(dash) + ".".repeat(gap)).repeat(gaps) + "#")
 }
 
 test "a dashed line's gaps turn like its route, though they have few steps" {
   expect_like_turns(make(dashed_line(60, 1, 25), each(6, 9, 45, 50)))
+}
+
+type Dash = Int where 1 <= it <= 200
+
+test "any dashed line with just enough room gets like turns" (dash: Dash, seed: u32) {
+  for gap in 1..=4 {
+    gaps = enough_room.ceil_div(2 * gap)  // The route takes half of a gap's cells.
+    expect_like_turns(make(dashed_line(dash, gap, gaps), seed))
+  }
 }
 
 test "a maze isn't left with only stubs, if there's room for a false passage" {
