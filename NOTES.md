@@ -29,7 +29,8 @@
 - A turn is a step in another direction than the one before. The step off the route into a false
   passage isn't counted.
 - False passages are long where that lets them turn as often as the route. Where it doesn't, as
-  among stripes or on a chessboard, they're shorter and fork more.
+  among stripes or on a chessboard, they're shorter and fork more. In a long, narrow picture they
+  may be straight lanes. If none is more than a cell long, the preview gives no rate for them.
 - The reveal shades the route's light cells paler than its dark ones.
 - A picture that's all dark has no false passages.
 - If the folder's maze.svg or reveal.svg can be read as a picture, it may be the one that was piped

@@ -63,8 +63,9 @@ is always found is only tested.
 **Only tested**
 - Reading the picture, and joining its patches by short bridges.
 - False passages turn within 5 in 100 steps as often as the route, if the background has 50 cells or
-  more. That's tried on random pictures, chessboards, stripes, lattices and dots. A run doesn't
-  refuse a miss, but it prints both rates, and those are tested against a walk through the maze.
+  more. That's tried on random pictures, chessboards, stripes, lattices, dots, long strips and dashed
+  lines. A run doesn't refuse a miss, but it prints both rates, and those are tested against a walk
+  through the maze.
 - The SVG files have the right walls and shading. test/solve.py solves them from the files alone.
 - The card is fit to print: nothing is cropped, the passages are clear, each door has its arrow, and
   the shading stands out. test/look.py paints the shapes itself, so no test uses a real viewer.

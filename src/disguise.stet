@@ -22,64 +22,73 @@ const fork_chance = 0.15
 const steering = 1.3
 const max_steering_turns = 25.0
 
-// A strict digger lets its passages get this many turns ahead of its aim, or behind it.
+// Strict passages and lanes may get this many turns off their aim before they're set right.
 const slack_turns = 1.0
 
-// Digs every cell that's off the route.
-//
-// Long passages hide the route best, but the walls that they run into can force too many turns on
-// them, or too few. Only then does a strict digger try, whose passages are shorter.
+// Lanes of at least this many cells count as equally long, so that looking down them stays cheap.
+const sight = 64
+
+// Ways to dig, in the order that they're tried. Long passages hide the route best, but the walls
+// that they run into can force too many turns on them, or too few. A style that ends early stops a
+// passage where its only way on would lead further from the aim.
+table Style | ends_early: Bool {
+  free      | false
+  strict    | true
+  exact     | true   // has no slack, for pockets with so few steps that each turn counts
+  lanes     | false  // runs the length of a narrow background, where crossing it turns too often
+}
+
+// Digs every cell that's off the route, in the first style that turns about as often as it does.
 pub fn fill(bare: Maze, edit rng: Rng) -> Maze {
   claim result.grid == bare.grid and result.route == bare.route
 
-  long = closest_attempt(bare, edit rng, is_strict: false)
-  if long.miss <= tolerance { return long.maze }
+  var best = Attempt { maze: bare, miss: F64.infinity() }
+  for style in Style.all {
+    attempt = closest_attempt(bare, style, edit rng)
+    if attempt.miss < best.miss { best = attempt }
+    if best.miss <= tolerance { break }
+  }
 
-  short = closest_attempt(bare, edit rng, is_strict: true)
-  if short.miss < long.miss { short.maze } else { long.maze }
+  best.maze
 }
 
-// `miss` is how far the false passages' share of turns is from the route's.
+// `miss` is how far the false passages' share of turns is from the route's. Stubs of one cell
+// have no steps to judge by, so a maze with nothing else misses by as much as any can.
 data Attempt { maze: Maze, miss: F64 }
 
 // The last pockets leave no choice of direction, so an attempt can miss its aim. The next one then
 // aims off by as much the other way, and the closest is kept.
-fn closest_attempt(bare: Maze, edit rng: Rng, is_strict: Bool) -> Attempt {
+fn closest_attempt(bare: Maze, style: Style, edit rng: Rng) -> Attempt {
   claim result.maze.grid == bare.grid and result.maze.route == bare.route
 
   target = turns.on_route(bare).rate() else panic("a route has at least one pixel's four cells")
   var best = Attempt { maze: bare, miss: F64.infinity() }, aim = target
   for _ in 0..max_attempts {
-    var digger = Digger { maze: bare, is_on_route: bare.route_flags(), aim, is_strict }
+    var digger = Digger { maze: bare, is_on_route: bare.route_flags(), aim, style }
     digger.dig_all(edit rng)
-    rate = turns.off_route(digger.maze).rate() else return Attempt { maze: digger.maze, miss: 0.0 }
-    miss = (rate - target).abs()
+    rate = turns.off_route(digger.maze).rate()
+    miss = if rate is some(share) { (share - target).abs() } else { 1.0 }
     if miss < best.miss { best = Attempt { maze: digger.maze, miss } }
     if miss <= close_enough { break }
-    aim += target - rate
+    aim += target - (rate else break)
   }
 
   best
 }
 
-// A strict digger ends a passage where its only way on would lead further from the aim.
-type Digger {
-  maze: Maze,
-  is_on_route: List<Bool>,
-  aim: F64,
-  is_strict: Bool,
-  tally: Turns = Turns {},
-}
+type Digger { maze: Maze, is_on_route: List<Bool>, aim: F64, style: Style, tally: Turns = Turns {} }
 
 // The growing end of a false passage.
 data Tip { behind: Int, here: Int }
 
 fn Digger.dig_all(edit self, edit rng: Rng) {
   // The first passages grow side by side. One alone would wrap itself around the route, which
-  // would outline the picture and leave the solver with hardly a fork.
+  // would outline the picture and leave the solver with hardly a fork. But they'd cut lanes short.
   var tips = List<Tip>()
-  for cell in copy @maze.route.cells {
-    if rng.chance(fork_chance) and @branch(cell, edit rng) is some(tip) { tips.push(tip) }
+  if @style != :lanes {
+    for cell in copy @maze.route.cells {
+      if rng.chance(fork_chance) and @branch(cell, edit rng) is some(tip) { tips.push(tip) }
+    }
   }
 
   // Whatever they leave is filled by one passage at a time, from any cell that's been dug.
@@ -92,10 +101,10 @@ fn Digger.dig_all(edit self, edit rng: Rng) {
         starts.extend(@grow([tip], edit rng))
       } else {
         start = starts.swap_remove(place)
-        if @is_strict { put_off.push_back(start) }
+        if @style.ends_early { put_off.push_back(start) }
       }
     } else {
-      // Every cell has to be dug in the end, even by a step that a strict digger has refused. The
+      // Every cell has to be dug in the end, even by a step that the style has refused. The
       // oldest go first, since newer ones would cut across them and force yet more turns.
       start = put_off.pop_front() else return
       first = rng.choice(@undug_around(start)) else continue
@@ -113,7 +122,7 @@ fn Digger.branch(edit self, start: Int, edit rng: Rng) -> Tip? {
 
 fn Digger.fork(edit self, start: Int, first: Int) -> Tip {
   // Long passages have too few forks to steer by.
-  if @is_strict and not @is_on_route[start] { @tally.add(@would_turn(start, first)) }
+  if @style.ends_early and not @is_on_route[start] { @tally.add(@would_turn(start, first)) }
   @maze.dig(start, first)
   Tip { behind: start, here: first }
 }
@@ -152,14 +161,38 @@ fn Digger.turns_behind(self) -> F64 { @aim * F64(@tally.steps) - F64(@tally.turn
 
 // The cells that a passage may enter next. A step off the route isn't counted, so any will do.
 fn Digger.choices(self, cell: Int) -> List<Int> {
-  if not @is_strict or @is_on_route[cell] { return @undug_around(cell) }
-  @undug_around(cell).filter(next => {
-    if @would_turn(cell, next) {
-      @turns_behind() > -slack_turns
-    } else {
-      @turns_behind() < slack_turns
-    }
+  around = @undug_around(cell)
+  if @is_on_route[cell] { return around }
+
+  behind = @turns_behind()
+  match @style {
+    :free => around
+    :strict => around.filter(next => {
+      if @would_turn(cell, next) { behind > -slack_turns } else { behind < slack_turns }
+    })
+    :exact => around.filter(next => @would_turn(cell, next) == (behind + @aim > 0.5))
+    :lanes => if behind < slack_turns { @longest_lane(cell) } else { around }
+  }
+}
+
+// The first cell of the longest straight lane from here, if there's one. Straight on wins a tie.
+fn Digger.longest_lane(self, cell: Int) -> List<Int> {
+  longest = Side.all.max_by(side => {
+    (@lane_length(cell, side), not @would_turn(cell, cell + @maze.grid.offset(side)))
   })
+
+  side = longest else panic("a cell has sides")
+  if @lane_length(cell, side) > 0 { [cell + @maze.grid.offset(side)] } else { [] }
+}
+
+fn Digger.lane_length(self, cell: Int, side: Side) -> Int {
+  var length = 0, here = cell
+  while length < sight and @maze.grid.beside(here, side) is some(next) and not @maze.is_dug(next) {
+    length += 1
+    here = next
+  }
+
+  length
 }
 
 fn Digger.would_turn(self, cell: Int, next: Int) -> Bool {
