@@ -39,6 +39,7 @@ read or save. There's no limit on size: a picture of 1,000 by 1,000 takes from 2
 ## What you can rely on
 
 **Proved**
+- The maze is exactly twice the picture's width and height.
 - The maze has exactly one way from its entrance to its exit that repeats no cell, and that's the
   route. No false passage can be a shortcut.
 - A passage joins only cells that are side by side. There's a wall exactly where there's no passage,

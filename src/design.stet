@@ -6,6 +6,10 @@ import ./picture { Picture }
 import ./route
 
 pub fn make(picture: Picture, seed: Int) -> Maze {
+  // The maze has twice the picture's resolution, so the claims below leave out no part of it.
+  claim result.grid.width == 2 * picture.pixels.width
+    and result.grid.height == 2 * picture.pixels.height
+
   claim result.grid == picture.cells()
   claim every cell in 0..result.grid.size() {
     if picture.darkens(cell) { result.route.cells.has(cell) }
