@@ -6,6 +6,13 @@
 - How close is "about as often"? It's taken to be within 5 turns in 100 steps. That needs enough room,
   which is 50 cells of background (`.` in the preview), of any shape. With fewer, one turn can count
   for more than 5 in 100, and the closest maze that was found is made anyway.
+- Should a maze whose turns miss be refused? It's saved, and the preview gives both rates.
+- Is a like turn rate disguise enough? It's all that's matched. A route that hardly turns, such as
+  the way to a lone dot, gets plain lanes or a comb of stubs, and is easy to see. The alternative is
+  to wind the route's bridges and its ways to the doors, which would use more light cells.
+- Should a picture that isn't small be refused? There's no limit. Time and memory go with the longest
+  line times the number of lines, so a short file with one long line and many empty ones can use up
+  the memory.
 
 ## Rules that must always hold
 1. My maze has exactly one solution. No false passage is a shortcut.
