@@ -170,6 +170,24 @@ test "if either drawing can't be replaced, nothing changes" with scenarios {
   })
 }
 
+fn mode_of(file: Path) -> Int? {
+  main_host().edit_disk(disk => {
+    with Fs, Disk, FileInfo, FileControl = edit disk { file_details.metadata(file, false)?.mode }
+  })
+}
+
+test "a new drawing has the usual permissions, and a replaced one keeps its own" with scenarios {
+  file: Path = "card/{each("maze.svg", "reveal.svg")}"
+  with_tool(() => {
+    expect run_command("dot.txt card").exit_code == 0 and mode_of(file) == 0o644
+    main_host().edit_disk(disk => {
+      with Fs, Disk, FileInfo, FileControl = edit disk { file_details.chmod(file, 0o600) }
+    })
+
+    expect run_command("bar.txt card").exit_code == 0 and mode_of(file) == 0o600
+  })
+}
+
 test "whatever fails, a reveal belongs to the maze beside it" with scenarios {
   with_tool(() => {
     expect run_command("dot.txt card").exit_code == 0
