@@ -1,40 +1,47 @@
 # Notes
 
 ## Open questions about the spec
-- Does the maze get a margin around the picture? It doesn't: it's exactly twice the picture's width
-  and height, so the background is the light that she draws.
-- How close is "about as often"? It's taken to be within 5 turns in 100 steps. That needs enough room,
-  which is 50 cells of background (`.` in the preview), of any shape. With fewer, one turn can count
-  for more than 5 in 100, and the closest maze that was found is made anyway.
-- Should a maze whose turns miss be refused? It's saved, and the preview gives both rates.
-- Is a like turn rate disguise enough? It's all that's matched. A route that hardly turns, such as
-  the way to a lone dot, gets plain lanes or a comb of stubs, and is easy to see. The alternative is
-  to wind the route's bridges and its ways to the doors, which would use more light cells.
-- Should a picture that isn't small be refused? There's no limit. Time and memory go with the longest
-  line times the number of lines, so a short file with one long line and many empty ones can use up
-  the memory.
+- What should she be told if her picture needs a card of more than 1000 mm? She's given the size that
+  it needs, though `--card` won't take it. A smaller `--min-cell` or `--margin` may then help.
+- Is a full disk a refusal, which must make no folder? It's taken not to be. As before, a run that
+  makes the folder and then finds no room for the drawings leaves it there, empty.
 
 ## Rules that must always hold
 1. My maze has exactly one solution. No false passage is a shortcut.
 2. The solution goes from border to border, through every dark cell exactly once.
 3. Every light cell that the solution uses is counted, and shown in the preview.
 4. The background is all dead ends that I can walk into, and if it has 50 cells or more, they turn
-   about as often as the solution.
+   about as often as the solution, which is within 5 turns in 100 steps.
 5. The maze that I print has those very walls and no shading, and the reveal shades its solution.
    All of it is on the page, its passages are clear, and an arrow marks each door.
 6. I'm never left with a maze beside another maze's reveal, and my picture is never overwritten.
 7. A run that finds no room for both drawings, or may not replace one, leaves my folder as it was.
+8. Printed at full size, both drawings are exactly my card's size, no cell is narrower than I asked,
+   and there's no ink within 5 mm of the edge.
+9. The solution draws my whole picture, centred, never cropped or stretched, with at least my margin
+   around it.
+10. No refusal prints a preview, or makes or changes a folder.
 
 ## Other rules that a user would notice
 - `X`, `x`, `*`, `@`, `1` and `█` are dark too, and a space and `0` are light. Any other character is
   refused with its line and column, and so is a picture with nothing dark.
 - Short and empty lines are light as far as the end of the longest line.
+- There's no margin unless she asks for a margin or a card. Either one first trims the all-light rows
+  and columns from the picture's sides. A wrong character is still reported where she typed it.
+- A card's size is two runs of digits with a small `x` between them. `--min-cell` is digits, with at
+  most one more after a point, so `2.50`, `2.` and `1e1` are refused.
+- The smallest card that a refusal names is never under 20 mm either way, since `--card` wouldn't
+  take it. A card is never turned on its side to make a picture fit.
+- A card's cells may be wider than 20 mm, which limits only `--min-cell`.
+- The margin is light in the picture, but the route crosses it to reach the doors.
 - Patches that touch only at a corner are separate, and get a bridge.
 - Each bridge is the shortest to a patch that's still apart. Their total may not be the least.
 - The entrance and exit are far apart if a route can be found between them, even at the cost of a
   few more light cells. A picture with many thin branches may get them side by side.
 - A turn is a step in another direction than the one before. The step off the route into a false
   passage isn't counted.
+- A maze whose turns miss is still saved, with both rates printed. Only the turn rate is matched, so
+  a route that hardly turns may be easy to see.
 - False passages are long where that lets them turn as often as the route. Where it doesn't, as
   among stripes or on a chessboard, they're shorter and fork more. In a long, narrow picture they
   may be straight lanes. If none is more than a cell long, the preview gives no rate for them.
