@@ -1,10 +1,10 @@
-// picture-maze PICTURE FOLDER [--seed N]
+// picture-maze PICTURE FOLDER [--seed N] [--margin N]
 import cli
 import file_changes { SaveBatch, SaveOptions }
 import io
 import system
 import ./design
-import ./picture { PictureError }
+import ./picture { Margin, Picture, PictureError }
 import ./preview
 import ./svg
 
@@ -13,9 +13,12 @@ data Options {
   picture: cli.FileOrDash,  // a text file with # for dark and . for light, or - for standard input
   folder: cli.File,         // where to save maze.svg and reveal.svg
   seed: Int = 1,            // each number gives its own maze
+  margin: Margin?,          // the fewest light pixels on each side of the picture, from 0 to 100
 }
 
-Options is cli.Cli { picture as "PICTURE", folder as "FOLDER", seed as "--seed N" }
+Options is cli.Cli {
+  picture as "PICTURE", folder as "FOLDER", seed as "--seed N", margin as "--margin N"
+}
 
 type PictureInTheWay {}
 
@@ -71,8 +74,13 @@ fn save_pair(path: Path, puzzle: Str, solved: Str) {
   })
 }
 
+fn lay_out(typed: Picture, margin: Margin?) -> Picture {
+  if margin is some(light) { typed.trimmed().with_margin(light) } else { typed }
+}
+
 fn run(options: Options) {
-  hidden = picture.parse(io.reader_or_stdin(options.picture.path()).read_all())
+  typed = picture.parse(io.reader_or_stdin(options.picture.path()).read_all())
+  hidden = lay_out(typed, options.margin)
   maze = design.make(hidden, options.seed)
   shown = preview.of(hidden, maze)
   save_pair(options.folder.path(), svg.puzzle(maze), svg.solved(maze, shown))

@@ -201,3 +201,51 @@ test "whatever fails, a reveal belongs to the maze beside it" with scenarios {
 test "two runs into one folder take turns" with scenarios {
   with_tool(() => check_concurrent("dot.txt card", "bar.txt card"))
 }
+
+test "a margin replaces the light that was typed around the picture" with scenarios {
+  printed = """
+    ..........
+    ..........
+    ..##..##..
+    ++##..##..
+    ..######..
+    ..######++
+    ..........
+    ..........
+
+    Maze: 10 by 8 cells
+    Dark cells on the route (#): 20
+    Light cells on the route (+): 4
+    Turns on the route: 64% of 22 steps
+    Turns in false passages: 63% of 51 steps
+
+    """
+  with_tool(() => {
+    expect run_command("- card --margin 1", input: "\n......\n...#.#\n...###..\n\n\n")
+      == CommandResult { stdout: printed }
+    expect saved_in("card") == drawings_of(".....\n.#.#.\n.###.\n.....", 1)
+    expect run_command("dot.txt card --margin 0").exit_code == 0
+    expect saved_in("card") == drawings_of("#", 1)
+  })
+}
+
+fn has_folder(name: Str) -> Bool { main_host().edit_disk(disk => disk.folders.has(name)) }
+
+fn expect_wrong_option(options: Str, name: Str) {
+  outcome = run_command("dot.txt card {options}")
+  expect outcome.exit_code == 2 and outcome.stdout == "" and outcome.stderr.contains(name)
+  expect not has_folder("card")
+  expect run_command("dot.txt card").exit_code == 0 and has_folder("card")
+}
+
+test "a wrong margin is refused by name" with scenarios {
+  value = each("-1", "101", "1.5", "two", "", "99999999999999999999")
+  with_tool(() => expect_wrong_option("--margin={value}", "--margin"))
+}
+
+test "a wrong character is reported where it was typed" with scenarios {
+  with_tool(() => {
+    expect run_command("- card --margin 3", input: "\n\n....#?")
+      == refusal(1, "line 3, column 6: use # for dark and . for light")
+  })
+}

@@ -6,6 +6,9 @@ const light_symbols = ". 0"
 
 pub type Picture { pub readonly pixels: Grid, pub readonly is_dark: List<Bool> }
 
+// Light pixels on each side of a picture.
+pub type Margin = Int where 0 <= it <= 100, "has to be from 0 to 100"
+
 pub type PictureError = not_text | unknown_symbol(line: Int, column: Int) | nothing_dark
 
 pub fn PictureError.message(self) -> Text {
@@ -39,6 +42,53 @@ pub fn parse(input: [u8]) -> Picture {
   for (x, y) in dark { is_dark[pixels.at(x, y)] = true }
 
   Picture { pixels, is_dark }
+}
+
+// The first and last columns and rows that have something dark.
+data Bounds { left: Int, top: Int, right: Int, bottom: Int }
+
+fn Picture.dark_bounds(self) -> Bounds {
+  var left = @pixels.width, top = @pixels.height, right = -1, bottom = -1
+  for pixel, is_dark in @is_dark {
+    if not is_dark { continue }
+    (x, y) = (@pixels.x(pixel), @pixels.y(pixel))
+    left = min(left, x)
+    top = min(top, y)
+    right = max(right, x)
+    bottom = max(bottom, y)
+  }
+
+  Bounds { left, top, right, bottom }
+}
+
+// Cuts the all-light rows and columns from the four sides.
+pub fn Picture.trimmed(self) -> Picture {
+  Bounds { left, top, right, bottom } = @dark_bounds()
+  pixels = Grid { width: right - left + 1, height: bottom - top + 1 }
+  is_dark = List.filled_by(pixels.size(), pixel => {
+    @is_dark[@pixels.at(left + pixels.x(pixel), top + pixels.y(pixel))]
+  })
+
+  Picture { pixels, is_dark }
+}
+
+// Enlarges the picture, and puts it in the middle of a light one. An odd light pixel goes to the
+// right, or below.
+pub fn Picture.centered_in(self, pixels: Grid, scale: Int) -> Picture {
+  require scale >= 1, scale * @pixels.width <= pixels.width, scale * @pixels.height <= pixels.height
+
+  (width, height) = (scale * @pixels.width, scale * @pixels.height)
+  (left, top) = ((pixels.width - width) / 2, (pixels.height - height) / 2)
+  is_dark = List.filled_by(pixels.size(), pixel => {
+    (x, y) = (pixels.x(pixel) - left, pixels.y(pixel) - top)
+    0 <= x < width and 0 <= y < height and @is_dark[@pixels.at(x / scale, y / scale)]
+  })
+
+  Picture { pixels, is_dark }
+}
+
+pub fn Picture.with_margin(self, margin: Margin) -> Picture {
+  @centered_in(Grid { width: @pixels.width + 2 * margin, height: @pixels.height + 2 * margin }, 1)
 }
 
 // The maze's grid, which has twice the picture's resolution.

@@ -26,3 +26,18 @@ test "any bytes are either refused or a picture with something dark" (input: Lis
   picture = parse(input) catch _ { return }
   expect picture.is_dark.has(true)
 }
+
+test "trimming cuts the light from the sides, and keeps the light inside" {
+  expect parse("\n.....\n..#..\n\n.#.#...\n\n").trimmed() == parse(".#.\n...\n#.#")
+  expect parse(each("#", "..#", "#..", "\n\n#", "#\n\n\n")).trimmed() == parse("#")
+}
+
+test "a margin goes on all four sides" {
+  expect parse("#.#").with_margin(0) == parse("#.#")
+  expect parse("#.#").with_margin(1) == parse(".....\n.#.#.\n.....")
+}
+
+test "an enlarged picture is centered, with an odd pixel to the right and below" {
+  expect parse("#.\n.#").centered_in(Grid { width: 7, height: 5 }, 2)
+    == parse(".##....\n.##....\n...##..\n...##..\n.......")
+}
