@@ -90,6 +90,17 @@ pub fn Layout.new(card: Card, picture: Grid, margin: Margin, min_cell: CellLimit
   Layout { card, scale, cell, pixels }
 }
 
+// How far the maze is from the card's left and top edges.
+pub fn Layout.corner(self) -> (Millimeters, Millimeters) {
+  (half_of(@card.width) - @cell * @pixels.width, half_of(@card.height) - @cell * @pixels.height)
+}
+
+pub fn Layout.summary(self) -> Text {
+  "{@card.width} by {@card.height} mm, cells {@cell} mm, picture scale {@scale}"
+}
+
+fn half_of(side: CardSide) -> Millimeters { Millimeters.units(5 * side) }
+
 fn inside_edges(side: CardSide) -> Millimeters { Millimeters(side) - 2 * blank_edge }
 
 fn cells_with_arrows(pixels: Int) -> Int { 2 * pixels + 2 * arrow_room }

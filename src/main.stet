@@ -1,8 +1,9 @@
-// picture-maze PICTURE FOLDER [--seed N] [--margin N]
+// picture-maze PICTURE FOLDER [--seed N] [--card WxH [--min-cell MM]] [--margin N]
 import cli
 import file_changes { SaveBatch, SaveOptions }
 import io
 import system
+import ./card { Card, CardTooSmall, Layout, MinCell }
 import ./design
 import ./picture { Margin, Picture, PictureError }
 import ./preview
@@ -13,11 +14,18 @@ data Options {
   picture: cli.FileOrDash,  // a text file with # for dark and . for light, or - for standard input
   folder: cli.File,         // where to save maze.svg and reveal.svg
   seed: Int = 1,            // each number gives its own maze
-  margin: Margin?,          // the fewest light pixels on each side of the picture, from 0 to 100
-}
+  card: Card?,              // the card's width and height in millimetres, as in 105x148
+  min_cell: MinCell?,       // the card's narrowest cell, from 1 to 20 millimetres (2 by default)
+  margin: Margin?,          // the fewest light pixels on each side, up to 100 (2 on a card)
+} where min_cell is none or card is not none, "--min-cell needs --card"
 
 Options is cli.Cli {
-  picture as "PICTURE", folder as "FOLDER", seed as "--seed N", margin as "--margin N"
+  picture as "PICTURE",
+  folder as "FOLDER",
+  seed as "--seed N",
+  card as "--card WxH",
+  min_cell as "--min-cell MM",
+  margin as "--margin N"
 }
 
 type PictureInTheWay {}
@@ -74,17 +82,26 @@ fn save_pair(path: Path, puzzle: Str, solved: Str) {
   })
 }
 
-fn lay_out(typed: Picture, margin: Margin?) -> Picture {
-  if margin is some(light) { typed.trimmed().with_margin(light) } else { typed }
+// Returns the picture to hide in the maze, and how the maze lies on the card, if there's one.
+fn lay_out(typed: Picture, options: Options) -> (Picture, Layout?) {
+  size = options.card else {
+    margin = options.margin else return (typed, none)
+    return (typed.trimmed().with_margin(margin), none)
+  }
+
+  trimmed = typed.trimmed()
+  min_cell = options.min_cell else card.default_min_cell
+  layout = Layout.new(size, trimmed.pixels, options.margin else card.default_margin, min_cell.width)
+  (trimmed.centered_in(layout.pixels, layout.scale), layout)
 }
 
 fn run(options: Options) {
   typed = picture.parse(io.reader_or_stdin(options.picture.path()).read_all())
-  hidden = lay_out(typed, options.margin)
+  (hidden, layout) = lay_out(typed, options)
   maze = design.make(hidden, options.seed)
   shown = preview.of(hidden, maze)
-  save_pair(options.folder.path(), svg.puzzle(maze), svg.solved(maze, shown))
-  io.write_stdout(shown.text())
+  save_pair(options.folder.path(), svg.puzzle(maze, layout), svg.solved(maze, shown, layout))
+  io.write_stdout(shown.text(layout))
 }
 
 fn report(exit_code: u8, message: Str) -> u8 {
@@ -96,6 +113,7 @@ fn main() -> u8 {
   run(options) catch e {
     return match e {
       PictureError(mistake) => report(1, mistake.message())
+      CardTooSmall(needed) => report(1, needed.message())
       PictureInTheWay(_) => report(2, "saving there would overwrite the picture")
       io.Error(failure) => report(2, "{failure}")
     }

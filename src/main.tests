@@ -245,7 +245,216 @@ test "a wrong margin is refused by name" with scenarios {
 
 test "a wrong character is reported where it was typed" with scenarios {
   with_tool(() => {
-    expect run_command("- card --margin 3", input: "\n\n....#?")
+    expect run_command("- card {each("--margin 3", "--card 20x20")}", input: "\n\n....#?")
       == refusal(1, "line 3, column 6: use # for dark and . for light")
   })
+}
+
+test "a heart is trimmed, and centered on a postcard" with scenarios {
+  printed = """
+    ......................................
+    ......................................
+    ......................................
+    ......................................
+    ......................................
+    ......................................
+    ......................................
+    ......................................
+    ......................................
+    ......................................
+    ......................................
+    ......................................
+    ......................................
+    ......................................
+    ......................................
+    ......................................
+    ........######..........######........
+    ........######..........######........
+    ......##########......##########......
+    ......##########......##########......
+    ....##############..##############++++
+    ....##############..##############....
+    ....##############################....
+    ....##############################....
+    ....##############################....
+    ....##############################....
+    ++++##############################....
+    ....##############################....
+    ......##########################......
+    ......##########################......
+    ........######################........
+    ........######################........
+    ..........##################..........
+    ..........##################..........
+    ............##############............
+    ............##############............
+    ..............##########..............
+    ..............##########..............
+    ................######................
+    ................######................
+    ..................##..................
+    ..................##..................
+    ......................................
+    ......................................
+    ......................................
+    ......................................
+    ......................................
+    ......................................
+    ......................................
+    ......................................
+    ......................................
+    ......................................
+    ......................................
+    ......................................
+    ......................................
+    ......................................
+    ......................................
+    ......................................
+
+    Maze: 38 by 58 cells
+    Card: 105 by 148 mm, cells 2.2 mm, picture scale 1
+    Dark cells on the route (#): 496
+    Light cells on the route (+): 8
+    Turns on the route: 48% of 502 steps
+    Turns in false passages: 48% of 1,679 steps
+
+    """
+  with_tool(() => {
+    expect run_command("- card --card 105x148 --seed 3", input: samples.heart)
+      == CommandResult { stdout: printed }
+  })
+}
+
+test "a small picture is enlarged, but its margin isn't" with scenarios {
+  printed = """
+    ....................
+    ....................
+    ....................
+    ....................
+    ....................
+    ....................
+    ++++####............
+    ....####............
+    ....####............
+    ....####............
+    ....####............
+    ....####............
+    ....####............
+    ....####............
+    ....####............
+    ....####............
+    ....####............
+    ....####............
+    ....############....
+    ....############....
+    ....############++++
+    ....############....
+    ....................
+    ....................
+    ....................
+    ....................
+    ....................
+    ....................
+
+    Maze: 20 by 28 cells
+    Card: 66 by 85 mm, cells 2.3 mm, picture scale 2
+    Dark cells on the route (#): 96
+    Light cells on the route (+): 8
+    Turns on the route: 49% of 102 steps
+    Turns in false passages: 49% of 447 steps
+
+    """
+  with_tool(() => {
+    expect run_command("- card --card 66x85", input: "#..\n#..\n#..\n###\n")
+      == CommandResult { stdout: printed }
+  })
+}
+
+test "a maze may fit its card exactly" with scenarios {
+  printed = """
+    ..........................
+    ..........................
+    ..........................
+    ..........................
+    ..........................
+    ..........................
+    ++######################..
+    ..######################..
+    ..##..................##++
+    ..##..................##..
+    ..........................
+    ..........................
+    ..........................
+    ..........................
+    ..........................
+    ..........................
+    ..........................
+    ..........................
+
+    Maze: 26 by 18 cells
+    Card: 76 by 59 mm, cells 2.2 mm, picture scale 1
+    Dark cells on the route (#): 52
+    Light cells on the route (+): 4
+    Turns on the route: 85% of 54 steps
+    Turns in false passages: 86% of 402 steps
+
+    """
+  with_tool(() => {
+    expect run_command(
+      "- card --card 76x59 --min-cell 2.2 --margin 1",
+      input: "###########\n#.........#\n",
+    ) == CommandResult { stdout: printed }
+  })
+}
+
+test "a card needs no margin" with scenarios {
+  printed = """
+    ......##############........
+    ......##############........
+    ............##..............
+    ............##..............
+    ............##..............
+    ............##..............
+    ............##..............
+    ............##..............
+
+    Maze: 28 by 8 cells
+    Card: 106 by 46 mm, cells 3.0 mm, picture scale 1
+    Dark cells on the route (#): 40
+    Light cells on the route (+): 0
+    Turns on the route: 68% of 38 steps
+    Turns in false passages: 68% of 178 steps
+
+    """
+  with_tool(() => {
+    expect run_command(
+      "- card --card 106x46 --min-cell 3 --margin 0 --seed 2",
+      input: "#######\n...#...\n...#...\n...#...\n",
+    ) == CommandResult { stdout: printed }
+  })
+}
+
+test "a card that's too small is refused, and the one that's named will do" with scenarios {
+  options = "--min-cell 2.2 --margin 1"
+  with_tool(() => {
+    write_file("arch.txt", "###########\n#.........#\n")
+    expect run_command("arch.txt card --card 75x59 {options}")
+      == refusal(1, "the picture needs a card of at least 76x37 mm")
+    expect not has_folder("card")
+    expect run_command("arch.txt card --card 76x37 {options}").exit_code == 0
+
+    before = all_files()
+    expect run_command("arch.txt card --card 76x36 {options}").exit_code == 1
+    expect all_files() == before
+  })
+}
+
+test "a wrong card is refused by name" with scenarios {
+  value = each("105x1001", "19x148", "105", "")
+  with_tool(() => expect_wrong_option("--card={value}", "--card"))
+}
+
+test "a wrong narrowest cell, or one with no card, is refused by name" with scenarios {
+  options = each("--card 105x148 --min-cell 2.25", "--min-cell 3", "--margin 1 --min-cell 2")
+  with_tool(() => expect_wrong_option(options, "--min-cell"))
 }

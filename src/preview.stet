@@ -1,4 +1,5 @@
 // Shows what the shaded solution will look like, and how far it strays from the picture.
+import ./card { Layout }
 import ./grid { Grid }
 import ./maze { Maze, has_one_solution }
 import ./picture { Picture }
@@ -64,9 +65,11 @@ pub fn of(picture: Picture, maze: Maze) -> Preview {
 
 pub fn Preview.count(self, wanted: Mark) -> Int { @marks.count(mark => mark == wanted) }
 
-pub fn Preview.text(self) -> Text {
+pub fn Preview.text(self, layout: Layout? = none) -> Text {
+  card_line = if layout is some(on_card) { "Card: {on_card.summary()}\n" } else { "" }
   @grid.draw(cell => @marks[cell].symbol)
     + "\nMaze: {@grid.width} by {@grid.height} cells\n"
+    + card_line
     + "Dark cells on the route (#): {@count(:dark)}\n"
     + "Light cells on the route (+): {@count(:borrowed)}\n"
     + "Turns on the route: {describe(@route_turns)}\n"

@@ -1,44 +1,73 @@
 // Draws the maze and its reveal. One unit of the drawing is one cell.
 import markup
+import ./card { Card, Layout }
 import ./grid { Grid, Side }
 import ./maze { Maze }
 import ./preview { Mark, Preview }
 
-const margin = 3  // room for the arrows
+const margin = 3  // room for the arrows, if there's no card
 const pixels_per_cell = 16
 const arrow_in = "M2 0H0.8m0.4 -0.35l-0.4 0.35l0.4 0.35"
 const arrow_out = "M0.8 0H2m-0.4 -0.35l0.4 0.35l-0.4 0.35"
 
 // Walls are drawn in reading order, so not even the file's text follows the route.
-pub fn puzzle(maze: Maze) -> Text { page(maze, "Maze", "") }
+pub fn puzzle(maze: Maze, layout: Layout? = none) -> Text { page(maze, layout, "Maze", "") }
 
 // Borrowed light cells are paler, so that the picture stands out from its bridges.
-pub fn solved(maze: Maze, preview: Preview) -> Text {
+pub fn solved(maze: Maze, preview: Preview, layout: Layout? = none) -> Text {
   shading: Html = """
     <path id="dark" fill="#e8506e" d="{shade(preview, :dark)}"/>
     <path id="borrowed" fill="#f9ccd5" d="{shade(preview, :borrowed)}"/>
 
     """
-  page(maze, "Maze, solved", shading)
+  page(maze, layout, "Maze, solved", shading)
 }
 
-fn page(maze: Maze, title: Str, shading: Html) -> Text {
-  width = maze.grid.width + 2 * margin
-  height = maze.grid.height + 2 * margin
-  drawing: Html = """
-    <svg xmlns="http://www.w3.org/2000/svg" viewBox="{-margin} {-margin} {width} {height}"
-      width="{width * pixels_per_cell}" height="{height * pixels_per_cell}">
-    <title>{title}</title>
-    <rect x="{-margin}" y="{-margin}" width="{width}" height="{height}" fill="#fff"/>
+fn page(maze: Maze, layout: Layout?, title: Str, shading: Html) -> Text {
+  ink: Html = """
     {shading}<g fill="none" stroke="#2b2233" stroke-linecap="round" stroke-linejoin="round">
     <path id="walls" stroke-width="0.18" d="{walls(maze)}"/>
     {arrow(maze.grid, maze.route.cells[0], maze.route.entrance, arrow_in)}
     {arrow(maze.grid, maze.route.last_cell(), maze.route.exit, arrow_out)}
     </g>
+    """
+  drawing = match layout {
+    some(on_card) => card_page(on_card, title, ink)
+    none => plain_page(maze.grid, title, ink)
+  }
+
+  drawing.xml()
+}
+
+fn plain_page(grid: Grid, title: Str, ink: Html) -> Html {
+  width = grid.width + 2 * margin
+  height = grid.height + 2 * margin
+  """
+    <svg xmlns="http://www.w3.org/2000/svg" viewBox="{-margin} {-margin} {width} {height}"
+      width="{width * pixels_per_cell}" height="{height * pixels_per_cell}">
+    <title>{title}</title>
+    <rect x="{-margin}" y="{-margin}" width="{width}" height="{height}" fill="#fff"/>
+    {ink}
     </svg>
 
     """
-  drawing.xml()
+}
+
+// The page is measured in millimeters, since its size in cells would have to be rounded.
+fn card_page(layout: Layout, title: Str, ink: Html) -> Html {
+  Card { width, height } = layout.card
+  (left, top) = layout.corner()
+  """
+    <svg xmlns="http://www.w3.org/2000/svg" viewBox="0 0 {width} {height}"
+      width="{width}mm" height="{height}mm">
+    <title>{title}</title>
+    <rect x="0" y="0" width="{width}" height="{height}" fill="#fff"/>
+    <g transform="translate({left} {top}) scale({layout.cell})">
+    {ink}
+    </g>
+    </svg>
+
+    """
 }
 
 // Places a shape that's drawn for an east door, with the middle of the door's cell as its origin.

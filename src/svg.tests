@@ -90,3 +90,27 @@ test "a small card is drawn in full" {
   expect solved(made, preview.of(hidden, made))
     == "{top}\n<title>Maze, solved</title>\n{paper}\n{shading}\n{lines}\n"
 }
+
+test "on a card, the same shapes are scaled to the cell and moved to the middle" {
+  layout = Layout.new(Card { width: 31, height: 27 }, Grid { width: 1, height: 1 }, 0, 2.5)
+  hidden = picture.parse("#").centered_in(layout.pixels, layout.scale)
+  made = design.make(hidden, 1)
+  shown = preview.of(hidden, made)
+  (plain, on_card, title) = each(
+    (puzzle(made), puzzle(made, layout), "Maze"),
+    (solved(made, shown), solved(made, shown, layout), "Maze, solved"),
+  )
+
+  shapes = plain.lines()[4..].join("\n").trim_suffix("\n</svg>")
+  expect on_card == """
+    <svg xmlns="http://www.w3.org/2000/svg" viewBox="0 0 31 27"
+      width="31mm" height="27mm">
+    <title>{title}</title>
+    <rect x="0" y="0" width="31" height="27" fill="#fff"/>
+    <g transform="translate(12.7 10.7) scale(2.8)">
+    {shapes}
+    </g>
+    </svg>
+
+    """
+}
