@@ -36,12 +36,18 @@ def turn_rate(cells, ways):
     return sum(a[0] != b[0] and a[1] != b[1] for a, b in corridors) / len(corridors)
 
 
-def check(rows, seed=1):
-    """Checks one picture's maze, and returns its route's cells, its other cells and its passages."""
+def run(rows, seed, options=()):
     with open("picture.txt", "w") as file:
         file.write("\n".join(rows) + "\n")
-    command = [os.environ["PROGRAM"], "picture.txt", "card", "--seed", str(seed)]
-    printed = subprocess.run(command, check=True, capture_output=True, text=True).stdout
+    command = [os.environ["PROGRAM"], "picture.txt", "card", "--seed", str(seed), *options]
+    return subprocess.run(command, capture_output=True, text=True)
+
+
+def check(rows, seed=1):
+    """Checks one picture's maze, and returns its route's cells, its other cells and its passages."""
+    outcome = run(rows, seed)
+    outcome.check_returncode()
+    printed = outcome.stdout
     maze, reveal = path_data("card/maze.svg"), path_data("card/reveal.svg")
     assert maze["walls"] == reveal["walls"] and "dark" not in maze and "borrowed" not in maze
 
