@@ -59,6 +59,27 @@ pub type Layout {
   pub readonly cell: Millimeters,  // a cell's width and height
   pub readonly pixels: Grid,       // the whole maze, at two cells by two for each pixel
 }
+  claim @card.fits(@pixels.width, @pixels.height, @cell.units)
+
+// Whether a row of pixels, two cells' room at each end and two blank edges fit along a side. The
+// claims are put in these terms, which share nothing with the code, and count cells in tenths.
+pub spec fn fits_along(side: Int, pixels: Int, tenths: Int) -> Bool {
+  50 + (2 + 2 * pixels + 2) * tenths + 50 <= 10 * side
+}
+
+pub spec fn Card.fits(self, across: Int, down: Int, tenths: Int) -> Bool {
+  fits_along(@width, across, tenths) and fits_along(@height, down, tenths)
+}
+
+spec fn Card.holds(self, picture: Grid, scale: Int, margin: Int, tenths: Int) -> Bool {
+  @fits(scale * picture.width + 2 * margin, scale * picture.height + 2 * margin, tenths)
+}
+
+spec fn is_shortest_side(side: Int, pixels: Int, tenths: Int) -> Bool {
+  side >= 20
+    and fits_along(side, pixels, tenths)
+    and (side == 20 or not fits_along(side - 1, pixels, tenths))
+}
 
 // The smallest card that would do, which may be larger than any that she can ask for.
 pub data CardTooSmall { width: Int, height: Int }
@@ -69,9 +90,32 @@ pub fn CardTooSmall.message(self) -> Text {
 
 // Makes the picture as large as it can be, then the cells, and then the maze.
 pub fn Layout.new(card: Card, picture: Grid, margin: Margin, min_cell: CellLimit) -> Layout {
+  claim succeeds == card.holds(picture, 1, margin, min_cell.units)
+  claim if fails CardTooSmall(needed) {
+    is_shortest_side(needed.width, picture.width + 2 * margin, min_cell.units)
+      and is_shortest_side(needed.height, picture.height + 2 * margin, min_cell.units)
+  }
+
+  // It's her card, no cell is too narrow, and there's room for the whole picture and its margin.
+  claim if succeeds {
+    result.card == card
+      and result.cell >= min_cell
+      and result.scale >= 1
+      and result.scale * picture.width + 2 * margin <= result.pixels.width
+      and result.scale * picture.height + 2 * margin <= result.pixels.height
+  }
+
+  // None of the three could be any larger.
+  claim if succeeds {
+    not card.holds(picture, result.scale + 1, margin, min_cell.units)
+      and not card.holds(picture, result.scale, margin, result.cell.units + 1)
+      and not fits_along(card.width, result.pixels.width + 1, result.cell.units)
+      and not fits_along(card.height, result.pixels.height + 1, result.cell.units)
+  }
+
   scale = min(
-    (pixels_along(card.width, min_cell) - 2 * margin) / picture.width,
-    (pixels_along(card.height, min_cell) - 2 * margin) / picture.height,
+    largest_scale(card.width, picture.width, margin, min_cell),
+    largest_scale(card.height, picture.height, margin, min_cell),
   )
 
   if scale < 1 {
@@ -92,6 +136,11 @@ pub fn Layout.new(card: Card, picture: Grid, margin: Margin, min_cell: CellLimit
 
 // How far the maze is from the card's left and top edges.
 pub fn Layout.corner(self) -> (Millimeters, Millimeters) {
+  // The maze is as far from the other two edges, and two cells beyond it is still 5 mm from them.
+  claim 2 * result.0.units + 2 * @pixels.width * @cell.units == 10 * @card.width
+  claim 2 * result.1.units + 2 * @pixels.height * @cell.units == 10 * @card.height
+  claim result.0.units - 2 * @cell.units >= 50 and result.1.units - 2 * @cell.units >= 50
+
   (half_of(@card.width) - @cell * @pixels.width, half_of(@card.height) - @cell * @pixels.height)
 }
 
@@ -107,10 +156,28 @@ fn cells_with_arrows(pixels: Int) -> Int { 2 * pixels + 2 * arrow_room }
 
 // The most pixels that fit along a side. It's below 0 if not even the arrows do.
 fn pixels_along(side: CardSide, cell: Millimeters) -> Int {
+  proved require cell > 0
+  claim every pixels: Int { (pixels <= result) == fits_along(side, pixels, cell.units) }
+
   inside_edges(side).units / (2 * cell.units) - arrow_room
 }
 
+// It's below 1 if the picture doesn't fit as it is.
+fn largest_scale(side: CardSide, pixels: Size, margin: Margin, cell: CellLimit) -> Int {
+  proved require pixels > 0
+  claim every scale: Int {
+    if scale >= 1 {
+      (scale <= result) == fits_along(side, scale * pixels + 2 * margin, cell.units)
+    }
+  }
+
+  (pixels_along(side, cell) - 2 * margin) / pixels
+}
+
 fn widest_cell(side: CardSide, pixels: Int) -> Millimeters {
+  proved require pixels >= 0
+  claim every tenths: Int { (tenths <= result.units) == fits_along(side, pixels, tenths) }
+
   inside_edges(side).div(cells_with_arrows(pixels), :down)
 }
 

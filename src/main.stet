@@ -84,6 +84,28 @@ fn save_pair(path: Path, puzzle: Str, solved: Str) {
 
 // Returns the picture to hide in the maze, and how the maze lies on the card, if there's one.
 fn lay_out(typed: Picture, options: Options) -> (Picture, Layout?) {
+  claim if succeeds { (result.1 is none) == (options.card is none) }
+  claim if options.card is none and options.margin is none { succeeds and result.0 == typed }
+
+  // A margin alone is exactly that wide.
+  claim if options.card is none and options.margin is some(margin) {
+    succeeds
+      and result.0.shows(typed.trimmed(), 1)
+      and result.0.pixels.width == typed.trimmed().pixels.width + 2 * margin
+      and result.0.pixels.height == typed.trimmed().pixels.height + 2 * margin
+  }
+
+  // A card is the one that she asked for, and has her whole picture with at least her margin.
+  claim if succeeds and result.1 is some(layout) {
+    spare_width = layout.pixels.width - layout.scale * typed.trimmed().pixels.width
+    spare_height = layout.pixels.height - layout.scale * typed.trimmed().pixels.height
+    layout.card == options.card
+      and layout.cell >= (options.min_cell?.width else 2)
+      and result.0.pixels == layout.pixels
+      and result.0.shows(typed.trimmed(), layout.scale)
+      and min(spare_width, spare_height) / 2 >= (options.margin else 2)
+  }
+
   size = options.card else {
     margin = options.margin else return (typed, none)
     return (typed.trimmed().with_margin(margin), none)

@@ -10,11 +10,23 @@ const pixels_per_cell = 16
 const arrow_in = "M2 0H0.8m0.4 -0.35l-0.4 0.35l0.4 0.35"
 const arrow_out = "M0.8 0H2m-0.4 -0.35l0.4 0.35l-0.4 0.35"
 
+// A layout keeps only a maze of its own size in the middle of the card, and off the edges.
+pub spec fn is_laid_out_for(layout: Layout?, maze: Maze) -> Bool {
+  pixels = layout?.pixels else return true
+  maze.grid.width == 2 * pixels.width and maze.grid.height == 2 * pixels.height
+}
+
 // Walls are drawn in reading order, so not even the file's text follows the route.
-pub fn puzzle(maze: Maze, layout: Layout? = none) -> Text { page(maze, layout, "Maze", "") }
+pub fn puzzle(maze: Maze, layout: Layout? = none) -> Text {
+  proved require is_laid_out_for(layout, maze)
+
+  page(maze, layout, "Maze", "")
+}
 
 // Borrowed light cells are paler, so that the picture stands out from its bridges.
 pub fn solved(maze: Maze, preview: Preview, layout: Layout? = none) -> Text {
+  proved require is_laid_out_for(layout, maze)
+
   shading: Html = """
     <path id="dark" fill="#e8506e" d="{shade(preview, :dark)}"/>
     <path id="borrowed" fill="#f9ccd5" d="{shade(preview, :borrowed)}"/>
