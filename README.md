@@ -14,7 +14,8 @@ It saves `card/maze.svg` to print and `card/reveal.svg` with the solution shaded
 that are there. The same picture and seed always give the same maze, so try other seeds for others.
 
 A picture is text, with `#` for dark and `.` for light. Leave a few light rows and columns around
-it, since that's where the false passages go. With `-` for its name, it's read from standard input.
+it, since that's where the false passages go, or ask for them with `--margin` or `--card`. With `-`
+for its name, it's read from standard input.
 
 The command prints a preview, in which `+` is a light cell that the solution uses to join patches or
 to reach the border:
@@ -33,12 +34,55 @@ to reach the border:
     Turns on the route: 58% of 12 steps
     Turns in false passages: 58% of 43 steps
 
-It exits with 1 for a mistake in the picture, and with 2 for a wrong option or a file that it can't
-read or save. There's no limit on size: a picture of 1,000 by 1,000 takes from 2 to 30 seconds.
+It exits with 1 for a mistake in the picture or a card that's too small for it, and with 2 for a wrong
+option or a file that it can't read or save. There's no limit on size: a picture of 1,000 by 1,000
+takes from 2 to 30 seconds.
+
+## Making a card
+
+Name the card's size, and both drawings come out at just that size:
+
+    $ out/picture-maze examples/heart.txt card --card 105x148 --seed 3
+    …
+    Maze: 38 by 58 cells
+    Card: 105 by 148 mm, cells 2.2 mm, picture scale 1
+    …
+
+Print them at full size ("100%" or "actual size", and not "fit to page").
+
+| Option | What it gives | By default |
+|-|-|-|
+| `--card WxH` | The card's width and height, in whole millimetres from 20 to 1000 | No card |
+| `--min-cell MM` | The narrowest cell that you'll accept, from 1 to 20 mm, with one decimal place at most. It needs `--card` | 2 |
+| `--margin N` | The fewest light pixels on each side of the picture, from 0 to 100 | 2 on a card |
+
+The light rows and columns around your picture are trimmed off. A maze fits if it leaves two cells'
+room for the arrows on each side, and then a blank edge of 5 mm. In this order:
+
+1. The picture is enlarged by the largest whole number that fits, with its margin, at the narrowest
+   cell. The margin isn't enlarged.
+2. The cells are made as wide as will still fit, in tenths of a millimetre.
+3. The maze gets as many whole pixels as fit, with the picture in the middle. An odd light pixel goes
+   to the right, or below.
+
+If the picture doesn't fit, nothing is saved, and you're told the smallest card that would do:
+
+    $ out/picture-maze examples/heart.txt card --card 60x60
+    picture-maze: the picture needs a card of at least 94x86 mm
+
+With no card, `--margin N` trims the picture and puts exactly N light pixels on each side of it.
 
 ## What you can rely on
 
 **Proved**
+- With `--card` or `--margin`, trimming cuts off all the light rows and columns at the picture's sides,
+  and nothing dark. What's left is enlarged equally both ways, and centred with at least your margin
+  around it. That's "the picture" below. With neither option, it's the one that was read.
+- No cell of a card is narrower than you asked. The maze is centred on the card, and two cells beyond
+  it is still 5 mm or more from each edge. The proof stops at the maze's size and position. Writing
+  those as SVG, and keeping the ink within those two cells, is only tested.
+- The scale, the cell and the maze are each the largest that fits. A card is found too small only if
+  the picture doesn't fit, and the size that's worked out for you then is the smallest that would do.
 - The maze is exactly twice the picture's width and height.
 - The maze has exactly one way from its entrance to its exit that repeats no cell, and that's the
   route. No false passage can be a shortcut.
@@ -62,7 +106,7 @@ It's proved that no maze gets past these two checks if it breaks them. That a ma
 is always found is only tested.
 
 **Only tested**
-- Reading the picture, and joining its patches by short bridges.
+- Reading the options and the picture, and joining its patches by short bridges.
 - False passages turn within 5 in 100 steps as often as the route, if the background has 50 cells or
   more. That's tried on random pictures, chessboards, stripes, lattices, dots, long strips and dashed
   lines. A run doesn't refuse a miss, but it prints both rates, and those are tested against a walk
@@ -70,6 +114,10 @@ is always found is only tested.
 - The SVG files have the right walls and shading. test/solve.py solves them from the files alone.
 - The card is fit to print: nothing is cropped, the passages are clear, each door has its arrow, and
   the shading stands out. test/look.py paints the shapes itself, so no test uses a real viewer.
+- Both drawings state your card's size, have cells of the width that's printed, and have no ink within
+  5 mm of the edge. Their maze is the one that you'd get by typing the laid-out picture yourself.
+  test/measure.py checks those from the files.
+- A wrong option or a card that's too small prints no preview, and makes or changes no folder.
 - A crash, a failing disk or a second run never leaves a maze beside another maze's reveal.
 - A full disk, or a drawing that's read-only or a link, changes nothing in the folder.
 - A picture is never overwritten, whether it's named, redirected or piped in.
