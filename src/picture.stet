@@ -45,6 +45,11 @@ pub fn parse(input: [u8]) -> Picture {
   Picture { pixels, is_dark }
 }
 
+// Writes a full line for each row of pixels, which `parse` reads back as this very picture.
+pub fn Picture.text(self) -> Text {
+  @pixels.draw(pixel => if @is_dark[pixel] { '#' } else { '.' })
+}
+
 // Everything beyond the picture counts as light.
 pub spec fn Picture.is_dark_at(self, x: Int, y: Int) -> Bool {
   0 <= x < @pixels.width and 0 <= y < @pixels.height and @is_dark.get(y * @pixels.width + x) == true

@@ -1,3 +1,5 @@
+import ./samples { Noise }
+
 fn doubled(text: Str) -> Text {
   picture = parse(text)
   picture.cells().draw(cell => if picture.is_dark_cell(cell) { '#' } else { '.' })
@@ -40,4 +42,15 @@ test "a margin goes on all four sides" {
 test "an enlarged picture is centered, with an odd pixel to the right and below" {
   expect parse("#.\n.#").centered_in(Grid { width: 7, height: 5 }, 2)
     == parse(".##....\n.##....\n...##..\n...##..\n.......")
+}
+
+test "a picture is written in full lines of # and ., however it was typed" {
+  expect parse("X X").with_margin(1).text() == ".....\n.#.#.\n.....\n"
+  expect parse("\u{feff}\r\n @█\r\n 1  x0\r\n\r\n").text() == "......\n.##...\n.#..#.\n......\n"
+}
+
+test "a written picture reads back the same, with all the light around it" (noise: Noise) {
+  expect noise.picture().text() == noise.text()
+  framed = noise.picture().with_margin(each(0, 1, 3))
+  expect parse(framed.text()) == framed
 }
