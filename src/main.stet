@@ -1,4 +1,4 @@
-// picture-maze PICTURE FOLDER [--seed N] [--card WxH [--min-cell MM]] [--margin N]
+// picture-maze PICTURE FOLDER [--seed N] [--card WxH [--min-cell MM]] [--margin N] [--save-picture]
 import cli
 import file_changes { SaveBatch, SaveOptions }
 import io
@@ -17,6 +17,7 @@ data Options {
   card: Card?,              // the card's width and height in millimetres, as in 105x148
   min_cell: MinCell?,       // the card's narrowest cell, from 1 to 20 millimetres (2 by default)
   margin: Margin?,          // the fewest light pixels on each side, up to 100 (2 on a card)
+  save_picture: Bool,       // also save the picture that the maze was made from, as picture.txt
 } where min_cell is none or card is not none, "--min-cell needs --card"
 
 Options is cli.Cli {
@@ -25,13 +26,15 @@ Options is cli.Cli {
   seed as "--seed N",
   card as "--card WxH",
   min_cell as "--min-cell MM",
-  margin as "--margin N"
+  margin as "--margin N",
+  save_picture as "--save-picture"
 }
 
 type PictureInTheWay {}
 
 const puzzle_name = "maze.svg"
 const solved_name = "reveal.svg"
+const picture_name = "picture.txt"
 
 // Nothing is replaced or removed without first being looked at, and found not to be a picture.
 claim before SaveBatch.stage(_, _, name, _, _) { holds_picture(_, name) returned false }
@@ -61,23 +64,31 @@ fn holds_picture(folder: io.Folder, name: Str) -> Bool {
   true
 }
 
-// Both drawings are written out before anything changes, so a refusal or a full disk costs nothing.
+// Every file is written out before anything changes, so a refusal or a full disk costs nothing.
 // Then the old reveal goes first and the new one comes last, so however a run ends, a reveal that's
 // in the folder belongs to the maze beside it.
-fn save_pair(path: Path, puzzle: Str, solved: Str) {
+fn save_all(path: Path, puzzle: Str, solved: Str, laid_out: Text?) {
   folder = io.Folder.open_or_create(path)
   _lock = folder.lock()
   if holds_picture(folder, puzzle_name) or holds_picture(folder, solved_name) {
     fail PictureInTheWay {}
   }
 
-  // A batch puts its file in place as it ends.
+  if laid_out is not none and holds_picture(folder, picture_name) { fail PictureInTheWay {} }
+
+  // A batch puts its file in place as it ends. Each has just one, since a full batch doesn't wait.
   options = SaveOptions { mode: 0o666, overwrite: :writable }
   file_changes.save_many(last => {
     last.stage(folder, solved_name, options, add => add(solved))
-    file_changes.save_many(first => {
-      first.stage(folder, puzzle_name, options, add => add(puzzle))
-      folder.remove(solved_name)
+    file_changes.save_many(second => {
+      if laid_out is some(text) {
+        second.stage(folder, picture_name, options, add => add(text))
+      }
+
+      file_changes.save_many(first => {
+        first.stage(folder, puzzle_name, options, add => add(puzzle))
+        folder.remove(solved_name)
+      })
     })
   })
 }
@@ -122,7 +133,13 @@ fn run(options: Options) {
   (hidden, layout) = lay_out(typed, options)
   maze = design.make(hidden, options.seed)
   shown = preview.of(hidden, maze)
-  save_pair(options.folder.path(), svg.puzzle(maze, layout), svg.solved(maze, shown, layout))
+  laid_out = if options.save_picture { hidden.text() } else { none }
+  save_all(
+    options.folder.path(),
+    svg.puzzle(maze, layout),
+    svg.solved(maze, shown, layout),
+    laid_out,
+  )
   io.write_stdout(shown.text(layout))
 }
 
