@@ -30,14 +30,26 @@ Options is cli.Cli {
   save_picture as "--save-picture"
 }
 
+// The picture as she gave it.
+data Input {
+  contents: List<u8>,
+  path: Path?,           // the file that she named
+  redirected: io.Stat?,  // the file that's standard input, as after `< heart.txt`
+}
+
 type PictureInTheWay {}
 
 const puzzle_name = "maze.svg"
 const solved_name = "reveal.svg"
 const picture_name = "picture.txt"
 
-// Nothing is replaced or removed without first being looked at, and found not to be a picture.
-claim before SaveBatch.stage(_, _, name, _, _) { holds_picture(_, name) returned false }
+// Nothing is replaced or removed without first being looked at, and found not to be a picture. The
+// one exception is a picture.txt that's found to be an earlier run's.
+claim before SaveBatch.stage(_, _, name, _, _) {
+  holds_picture(_, name) returned false
+    or (name == picture_name and holds_spare_picture returned true)
+}
+
 claim before io.Folder.remove(_, name, _) { holds_picture(_, name) returned false }
 
 // The earlier reveal is kept until both new drawings have been written out.
@@ -64,24 +76,51 @@ fn holds_picture(folder: io.Folder, name: Str) -> Bool {
   true
 }
 
+// Whether a file may be the one that the input came from. A pipe doesn't say, so then this goes by
+// what the file holds.
+fn Input.may_be(self, file: io.Stat, contents: [u8]) -> Bool {
+  source = if @path is some(path) { io.stat(path) } else { @redirected }
+  if source is some(known) and known.kind == :file { return known.is_same_file(file) }
+  contents == @contents
+}
+
+// Whether picture.txt is written just as a run saves it, and isn't what this run was given.
+fn holds_spare_picture(folder: io.Folder, input: Input) -> Bool {
+  file = folder.stat(picture_name) else return false
+  contents = folder.read(picture_name)
+  held = picture.parse(contents) catch _ { return false }
+  contents == held.text().bytes and not input.may_be(file, contents)
+}
+
+// Returns false if picture.txt is hers and already holds that text, and fails if she'd lose it.
+fn should_save_picture(folder: io.Folder, text: Str, input: Input) -> Bool {
+  if not holds_picture(folder, picture_name) or holds_spare_picture(folder, input) { return true }
+  if folder.read(picture_name) != text.bytes { fail PictureInTheWay {} }
+  false
+}
+
 // Every file is written out before anything changes, so a refusal or a full disk costs nothing.
 // Then the old reveal goes first and the new one comes last, so however a run ends, a reveal that's
 // in the folder belongs to the maze beside it.
-fn save_all(path: Path, puzzle: Str, solved: Str, laid_out: Text?) {
+fn save_all(path: Path, puzzle: Str, solved: Str, laid_out: Text?, input: Input) {
   folder = io.Folder.open_or_create(path)
   _lock = folder.lock()
   if holds_picture(folder, puzzle_name) or holds_picture(folder, solved_name) {
     fail PictureInTheWay {}
   }
 
-  if laid_out is not none and holds_picture(folder, picture_name) { fail PictureInTheWay {} }
+  new_picture = if laid_out is some(text) and should_save_picture(folder, text, input) {
+    text
+  } else {
+    none
+  }
 
   // A batch puts its file in place as it ends. Each has just one, since a full batch doesn't wait.
   options = SaveOptions { mode: 0o666, overwrite: :writable }
   file_changes.save_many(last => {
     last.stage(folder, solved_name, options, add => add(solved))
     file_changes.save_many(second => {
-      if laid_out is some(text) {
+      if new_picture is some(text) {
         second.stage(folder, picture_name, options, add => add(text))
       }
 
@@ -128,8 +167,18 @@ fn lay_out(typed: Picture, options: Options) -> (Picture, Layout?) {
   (trimmed.centered_in(layout.pixels, layout.scale), layout)
 }
 
+fn read_input(options: Options) -> Input {
+  path = options.picture.path()
+  if options.save_picture and path is none and io.open_stdin() is some(file) {
+    return Input { contents: file.read_all(), path, redirected: file.stat() }
+  }
+
+  Input { contents: io.reader_or_stdin(path).read_all(), path, redirected: none }
+}
+
 fn run(options: Options) {
-  typed = picture.parse(io.reader_or_stdin(options.picture.path()).read_all())
+  input = read_input(options)
+  typed = picture.parse(input.contents)
   (hidden, layout) = lay_out(typed, options)
   maze = design.make(hidden, options.seed)
   shown = preview.of(hidden, maze)
@@ -139,6 +188,7 @@ fn run(options: Options) {
     svg.puzzle(maze, layout),
     svg.solved(maze, shown, layout),
     laid_out,
+    input,
   )
   io.write_stdout(shown.text(layout))
 }

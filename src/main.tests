@@ -587,3 +587,87 @@ test "a picture.txt that she gives isn't overwritten, and nothing else changes" 
     expect all_files() == before
   })
 }
+
+test "an earlier run's picture is replaced, but not by a refusal or without asking" with scenarios {
+  printed = """
+    .......+..
+    .......+..
+    ++##++##..
+    ..##..##..
+    ..........
+    ..........
+
+    Maze: 10 by 6 cells
+    Dark cells on the route (#): 8
+    Light cells on the route (+): 6
+    Turns on the route: 58% of 12 steps
+    Turns in false passages: 58% of 43 steps
+
+    """
+  all_dark = """
+    ####
+    ####
+
+    Maze: 4 by 2 cells
+    Dark cells on the route (#): 8
+    Light cells on the route (+): 0
+    Turns on the route: 100% of 6 steps
+    Turns in false passages: none, since there's no room for any
+
+    """
+  steps = "..#\n..#\n##.\n"
+  with_tool(() => {
+    expect run_command("- card --card 58x66 --seed 2 --save-picture", input: steps).exit_code == 0
+    expect run_command("- card --save-picture --margin 1", input: "X X\n")
+      == CommandResult { stdout: printed }
+    expect run_command("- card", input: "##\n") == CommandResult { stdout: all_dark }
+
+    before = all_files()
+    expect run_command("- card --card 45x46 --save-picture", input: steps)
+      == refusal(1, "the picture needs a card of at least 46x46 mm")
+    expect all_files() == before
+    expect read_file("card/picture.txt") == ".....\n.#.#.\n.....\n"
+    expect run_command("card/picture.txt again") == CommandResult { stdout: printed }
+  })
+}
+
+test "an earlier run's copy of her picture is replaced, if it can be told apart" with scenarios {
+  source = each("dot.txt", "-")
+  with_tool(() => {
+    expect run_command("{source} card --save-picture", input: " X\n").exit_code == 0
+    expect read_file("card/picture.txt") == read_file("dot.txt")
+    expect run_command("{source} card --margin 1 --save-picture", input: " X\n").exit_code == 0
+    expect read_file("card/picture.txt") == "...\n.#.\n...\n"
+  })
+}
+
+test "a picture.txt that no run would have saved is hers, whichever she gives" with scenarios {
+  typed = each("X.\n", "#.\r\n", "#.", "#.\n#\n")
+  with_tool(() => {
+    write_file("card/picture.txt", typed)
+    before = all_files()
+    expect run_command("{each("bar.txt", "-")} card --save-picture", input: "###")
+      == refusal(2, "saving there would overwrite the picture")
+    expect all_files() == before
+  })
+}
+
+test "a picture.txt that isn't a picture is replaced" with scenarios {
+  with_tool(() => {
+    write_file("card/picture.txt", each("", "..\n", "Happy birthday"))
+    expect run_command("bar.txt card --save-picture").exit_code == 0
+    expect read_file("card/picture.txt") == "###\n"
+  })
+}
+
+test "her picture.txt is left alone if it's already what would be saved" with scenarios {
+  (source, margin) = (each("card/picture.txt", "-"), each("", "--margin 1"))
+  touched_up = "....\n.#..\n.##.\n....\n"
+  with_tool(() => {
+    write_file("card/picture.txt", touched_up)
+    Obstacle.read_only.put_at("card/picture.txt")  // Any try at replacing it would be refused.
+    expect run_command("{source} card {margin} --save-picture", input: touched_up).exit_code == 0
+    expect saved_in("card") == drawings_of(touched_up, 1)
+    expect read_file("card/picture.txt") == touched_up
+  })
+}
