@@ -671,3 +671,53 @@ test "her picture.txt is left alone if it's already what would be saved" with sc
     expect read_file("card/picture.txt") == touched_up
   })
 }
+
+test "with any amount of room, a run saves all three files or changes nothing" with scenarios {
+  (puzzle, solved) = drawings_of("###", 1)
+  needed = "{puzzle else ""}{solved else ""}###\n".size
+  room = each(0, (solved else "").size + 3, needed - 4, needed - 1, needed)
+  with_tool(() => {
+    expect run_command("dot.txt card --save-picture").exit_code == 0
+    before = all_files()
+    main_host().edit_disk(disk => { disk.free_bytes = room })
+    outcome = run_command("bar.txt card --save-picture")
+    if room == needed {
+      expect outcome.exit_code == 0 and saved_in("card") == (puzzle, solved)
+      expect read_file("card/picture.txt") == "###\n"
+    } else {
+      expect outcome.exit_code == 2 and all_files() == before
+    }
+  })
+}
+
+test "if any of the three files can't be replaced, nothing changes" with scenarios {
+  (name, obstacle) = (each("maze.svg", "reveal.svg", "picture.txt"), each(Obstacle.all))
+  with_tool(() => {
+    expect run_command("dot.txt card --save-picture").exit_code == 0
+    write_file("card/notes.txt", "Happy birthday")
+    obstacle.put_at("card/{name}")
+    before = all_files()
+    outcome = run_command("bar.txt card --save-picture")
+    expect outcome.exit_code == 2 and outcome.stdout == ""
+    expect outcome.stderr.contains("card/{name}") and all_files() == before
+  })
+}
+
+test "whatever fails, picture.txt is whole, and is new if the reveal is" with scenarios {
+  with_tool(() => {
+    expect run_command("dot.txt card --save-picture").exit_code == 0
+    simulate(() => { _ = run_command("bar.txt card --save-picture") })
+
+    (before, after) = (drawings_of(".#", 1), drawings_of("###", 1))
+    drawings = saved_in("card")
+    if read_file("card/picture.txt") == ".#\n" {
+      expect [before, (before.0, none), (after.0, none)].has(drawings)
+    } else {
+      expect read_file("card/picture.txt") == "###\n" and [after, (after.0, none)].has(drawings)
+    }
+  })
+}
+
+test "two runs that save their pictures in one folder take turns" with scenarios {
+  with_tool(() => check_concurrent("dot.txt card --save-picture", "bar.txt card --save-picture"))
+}
