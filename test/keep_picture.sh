@@ -19,6 +19,36 @@ for name in maze.svg reveal.svg; do
   done
 done
 
+# --save-picture doesn't replace the picture.txt that it's given, but does replace a copy of it.
+save() { "$PROGRAM" "$1" card --margin 1 --save-picture; }
+
+expect_outcome() {
+  rm -rf card && mkdir card && echo '.#' | tee mine.txt > card/picture.txt
+  ln -sf card/picture.txt link.txt
+  message=$(eval "$1" 2>&1 > /dev/null)
+  outcome="$? $message, $(echo $(ls -A card) $(cat card/picture.txt))"
+  if [ "$outcome" != "$2" ]; then
+    echo "$1: $outcome"
+    exit 1
+  fi
+}
+
+for command in \
+  'save card/picture.txt' \
+  'save "$PWD/card/picture.txt"' \
+  'save link.txt' \
+  'save - < card/picture.txt' \
+  'save /dev/stdin < card/picture.txt' \
+  'cat card/picture.txt | save -' \
+  'cat card/picture.txt | save /dev/stdin' \
+  'save <(cat card/picture.txt)'; do
+  expect_outcome "$command" "2 picture-maze: saving there would overwrite the picture, picture.txt .#"
+done
+
+for command in 'save mine.txt' 'save - < mine.txt' 'echo X | save -' 'save <(echo X)'; do
+  expect_outcome "$command" "0 , maze.svg picture.txt reveal.svg ... .#. ..."
+done
+
 # Looking for a picture doesn't hang on a named pipe, which can't be replaced either.
 rm -rf card && mkdir card && mkfifo card/maze.svg
 echo '.#' | timeout 20 "$PROGRAM" - card 2> /dev/null

@@ -2,7 +2,8 @@
 """Runs the built program, $PROGRAM, with --card and --margin, and measures what it would print.
 
 Each picture is also laid out here, by trying every size, and typed in with no options. The card has
-to have that very maze, which solve.py solves, in the shapes that look.py judges.
+to have that very maze, which solve.py solves, in the shapes that look.py judges. That
+picture is also what --save-picture has to save.
 """
 import itertools
 import os
@@ -42,6 +43,17 @@ def last(numbers, holds):
 
 def read_files():
     return [open(file).read() for file in FILES]
+
+
+def check_saving(typed, seed, options, rows):
+    """Repeats the last run with --save-picture, and returns what it prints."""
+    drawings = read_files()
+    outcome = solve.run(typed, seed, [*options, "--save-picture"])
+    outcome.check_returncode()
+    assert read_files() == drawings
+    with open("card/picture.txt", newline="") as file:
+        assert file.read() == "".join(row + "\n" for row in rows)
+    return outcome.stdout
 
 
 def measure(file, size, cell, rows):
@@ -95,6 +107,7 @@ def check_card(typed, size, min_cell, margin, seed=1):
     pixels = [last(itertools.count(), lambda count: fits(side, count, cell)) for side in size]
     rows = place(picture, scale, *pixels)
     shapes = [measure(file, size, cell, rows) for file in FILES]
+    assert check_saving(typed, seed, options, rows) == outcome.stdout
 
     line = f"Card: {size[0]} by {size[1]} mm, cells {float(cell):.1f} mm, picture scale {scale}\n"
     by_hand = solve.run(rows, seed).stdout
@@ -109,6 +122,7 @@ def check_margin(typed, margin, seed):
     outcome.check_returncode()
     saved, picture = read_files(), trim(typed)
     rows = place(picture, 1, len(picture[0]) + 2 * margin, len(picture) + 2 * margin)
+    assert check_saving(typed, seed, ["--margin", str(margin)], rows) == outcome.stdout
     assert (outcome.stdout, saved) == (solve.run(rows, seed).stdout, read_files())
 
 
@@ -131,10 +145,12 @@ def main():
     assert not check_card(["#"], (1000, 1000), "20", 100)
 
     # The largest maze that a card can have.
-    outcome = solve.run(solve.ring(25), 1, "--card 1000x1000 --min-cell 1 --margin 100".split())
+    options = "--card 1000x1000 --min-cell 1 --margin 100 --save-picture".split()
+    outcome = solve.run(solve.ring(25), 1, options)
     assert "Maze: 986 by 986 cells\nCard: 1000 by 1000 mm, cells 1.0 mm" in outcome.stdout
     for file in FILES:
         measure(file, (1000, 1000), 1, ["." * 493] * 493)
+    assert [len(line) for line in open("card/picture.txt")] == [494] * 493
 
 
 if __name__ == "__main__":
