@@ -57,6 +57,11 @@ claim before io.Folder.remove(_, _, _) {
   SaveBatch.stage(name: puzzle_name) returned _ and SaveBatch.stage(name: solved_name) returned _
 }
 
+// The same goes for a picture that's to be saved.
+claim before io.Folder.remove(_, _, _) {
+  not should_save_picture returned true or SaveBatch.stage(name: picture_name) returned _
+}
+
 // Files change only through an `io.Folder`, which follows no link to some other file.
 claim never uses files except [
   files.read,
@@ -177,6 +182,18 @@ fn read_input(options: Options) -> Input {
 }
 
 fn run(options: Options) {
+  // Unless she asks for it, picture.txt isn't made, changed or removed.
+  claim before SaveBatch.stage(_, _, name, _, _) { options.save_picture or name != picture_name }
+  claim before io.Folder.remove(_, name, _) { name != picture_name }
+
+  // If she does, it's the picture that the maze was made from.
+  claim design.make.calls.size <= 1
+  claim before save_all(_, _, _, laid_out, _) {
+    any design.make(made_from, _) returned _ {
+      if options.save_picture { laid_out == made_from.text() }
+    }
+  }
+
   input = read_input(options)
   typed = picture.parse(input.contents)
   (hidden, layout) = lay_out(typed, options)

@@ -47,6 +47,13 @@ pub fn parse(input: [u8]) -> Picture {
 
 // Writes a full line for each row of pixels, which `parse` reads back as this very picture.
 pub fn Picture.text(self) -> Text {
+  spec line_size = @pixels.width + 1
+  claim result.size == @pixels.height * line_size
+  claim every y in 0..@pixels.height { result[y * line_size + @pixels.width] == '\n' }
+  claim every y in 0..@pixels.height, x in 0..@pixels.width {
+    result[y * line_size + x] == if @is_dark_at(x, y) { '#' } else { '.' }
+  }
+
   @pixels.draw(pixel => if @is_dark[pixel] { '#' } else { '.' })
 }
 
