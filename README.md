@@ -72,6 +72,33 @@ If the picture doesn't fit, nothing is saved, and you're told the smallest card 
 
 With no card, `--margin N` trims the picture and puts exactly N light pixels on each side of it.
 
+## Touching up the picture
+
+An enlarged picture has blunt, stepped corners. To get at it, add `--save-picture`, with or without a
+card or a margin. The run then also saves `picture.txt`, which is the picture that the maze was made
+from, with all the light around it:
+
+    $ echo 'X X' | out/picture-maze - card --margin 1 --save-picture
+    …
+    $ cat card/picture.txt
+    .....
+    .#.#.
+    .....
+
+Given back with the same seed and no card or margin, it makes the very same maze, though no longer at
+a card's size. So copy it, touch up the copy, and run that:
+
+    out/picture-maze examples/heart.txt card --card 148x210 --save-picture
+    cp card/picture.txt mine.txt
+    out/picture-maze mine.txt card
+
+Work on a copy, since the next `--save-picture` replaces an earlier run's `picture.txt`, and can't
+always tell that you've edited it. Without the option, the file is left alone.
+
+A run that would overwrite your own picture is refused, and changes nothing. That's when `picture.txt`
+is the file that you gave, has the very text that you piped in, or is a picture that isn't written in
+full lines of `#` and `.`. Move it, or name another folder.
+
 ## What you can rely on
 
 **Proved**
@@ -93,10 +120,13 @@ With no card, `--margin N` trims the picture and puts exactly N light pixels on 
 - The cells that are marked dark for the preview and the reveal are exactly the picture's, those
   marked as borrowed are exactly the route's light cells, and both counts are right. Printing the
   marks and the counts is only tested.
-- No file is replaced or removed unless it's first been checked for a picture, and passed. That the
-  check knows a picture when it sees one is only tested.
-- The earlier reveal isn't removed until both new drawings have been written out. That they're then
-  put in place in the right order is only tested.
+- The text for `picture.txt` is the picture that the maze was made from, with a full line for each row,
+  `#` for dark and `.` for light, and nothing else. That this text reaches the file is only tested.
+- Without `--save-picture`, `picture.txt` isn't made, changed or removed.
+- No file is replaced or removed unless it's first been checked, and found to be no picture, or else
+  an earlier run's `picture.txt`. That the checks know those when they see them is only tested.
+- The earlier reveal isn't removed until both new drawings, and any new `picture.txt`, have been
+  written out. That they're then put in place in the right order is only tested.
 
 **Checked on every run,** before anything is saved
 - The route goes a step at a time from border to border, through every dark cell exactly once.
@@ -117,7 +147,10 @@ is always found is only tested.
 - Both drawings state your card's size, have cells of the width that's printed, and have no ink within
   5 mm of the edge. Their maze is the one that you'd get by typing the laid-out picture yourself.
   test/measure.py checks those from the files.
+- The saved picture makes the very same maze again, and asking for it changes nothing in the drawings
+  or in what's printed.
 - A wrong option or a card that's too small prints no preview, and makes or changes no folder.
 - A crash, a failing disk or a second run never leaves a maze beside another maze's reveal.
-- A full disk, or a drawing that's read-only or a link, changes nothing in the folder.
-- A picture is never overwritten, whether it's named, redirected or piped in.
+- A full disk, or a file to be saved that's read-only or a link, changes nothing in the folder.
+- The picture that you give is never overwritten, whether it's named, redirected or piped in. But a
+  `picture.txt` that you pipe through a filter isn't known for yours if the filter changes it.
