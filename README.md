@@ -86,11 +86,12 @@ from, with all the light around it:
     .....
 
 Given back with the same seed and no card or margin, it makes the very same maze, though no longer at
-a card's size. So copy it, touch up the copy, and run that:
+a card's size. With `--card`, it's trimmed and laid out afresh. Copy it, touch up the copy, and
+run that:
 
-    out/picture-maze examples/heart.txt card --card 148x210 --save-picture
+    out/picture-maze examples/heart.txt card --card 210x297 --save-picture
     cp card/picture.txt mine.txt
-    out/picture-maze mine.txt card
+    out/picture-maze mine.txt card --card 210x297
 
 Work on a copy, since the next `--save-picture` replaces an earlier run's `picture.txt`, and can't
 always tell that you've edited it. Without the option, the file is left alone.
