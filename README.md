@@ -103,35 +103,40 @@ full lines of `#` and `.`. Move it, or name another folder.
 ## What you can rely on
 
 **Proved**
+
+Each rule is proved of the step that does the work. That the command hands each step the right picture
+and options is only tested. So is writing the results out, as SVG, as the preview or to `picture.txt`.
+
 - With `--card` or `--margin`, trimming cuts off all the light rows and columns at the picture's sides,
   and nothing dark. What's left is enlarged equally both ways, and centred with at least your margin
   around it. That's "the picture" below. With neither option, it's the one that was read.
 - No cell of a card is narrower than you asked. The maze is centred on the card, and two cells beyond
-  it is still 5 mm or more from each edge. The proof stops at the maze's size and position. Writing
-  those as SVG, and keeping the ink within those two cells, is only tested.
-- The scale, the cell and the maze are each the largest that fits. A card is found too small only if
-  the picture doesn't fit, and the size that's worked out for you then is the smallest that would do.
+  it is still 5 mm or more from each edge. That the ink stays within those two cells is only tested.
+- The picture is enlarged as far as will fit, then the cells, and then the maze. A card is found too
+  small only if the picture and its margin don't fit at the narrowest cell. The size that's worked out
+  for you then is the smallest that would do, even if that's over the 1000 mm that `--card` takes.
 - The maze is exactly twice the picture's width and height.
 - The maze has exactly one way from its entrance to its exit that repeats no cell, and that's the
   route. No false passage can be a shortcut.
 - A passage joins only cells that are side by side. There's a wall exactly where there's no passage,
   and the outer wall has just two gaps, at the route's ends. So the walls leave that one solution
-  too. The proof stops at which sides of a cell have a wall. Writing those as SVG is only tested.
-- Every cell that's been dug can be reached from the entrance.
-- The cells that are marked dark for the preview and the reveal are exactly the picture's, those
-  marked as borrowed are exactly the route's light cells, and both counts are right. Printing the
-  marks and the counts is only tested.
+  too.
+- Every passage can be reached from the entrance.
+- In the preview and the reveal, the cells marked dark are exactly the picture's dark cells. Those
+  marked `+`, or shaded paler, are exactly the route's light cells. Both counts are right.
 - The text for `picture.txt` is the picture that the maze was made from, with a full line for each row,
-  `#` for dark and `.` for light, and nothing else. That this text reaches the file is only tested.
+  `#` for dark and `.` for light, and nothing else.
 - Without `--save-picture`, `picture.txt` isn't made, changed or removed.
-- No file is replaced or removed unless it's first been checked, and found to be no picture, or else
-  an earlier run's `picture.txt`. That the checks know those when they see them is only tested.
+- Every file is checked before it's replaced or removed. It's kept if it reads as a picture, unless
+  it's a `picture.txt` that looks like an earlier run's. The checks themselves are only tested, and
+  can mistake your work: `--save-picture` may replace a `picture.txt` that you typed or touched up in
+  full lines of `#` and `.`, or one with a wrong character in it.
 - The earlier reveal isn't removed until both new drawings, and any new `picture.txt`, have been
   written out. That they're then put in place in the right order is only tested.
 
 **Checked on every run,** before anything is saved
 - The route goes a step at a time from border to border, through every dark cell exactly once.
-- Every cell has been dug, so none is walled off.
+- Every cell is on a passage, so none is walled off.
 
 It's proved that no maze gets past these two checks if it breaks them. That a maze which passes them
 is always found is only tested.
