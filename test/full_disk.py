@@ -1,0 +1,59 @@
+#!/usr/bin/env python3
+"""Runs the built program, $PROGRAM, on a disk that says it's full at a chosen system call.
+
+A network drive may accept a write and refuse the sync. The simulated disk never does that, so
+strace supplies the error here.
+"""
+import os
+import re
+import shutil
+import subprocess
+from pathlib import Path
+
+EARLIER, LATER = ".#.\n###\n", "#.#\n#.#\n###\n"
+
+
+def run(picture, options, tracer=()):
+    command = [*tracer, os.environ["PROGRAM"], "-", "card", *options]
+    return subprocess.run(command, input=picture, capture_output=True, text=True)
+
+
+def files():
+    return {file.name: file.read_bytes() for file in Path("card").iterdir()}
+
+
+def replace_card(options, *strace_options):
+    """Makes one card and then another. Returns the second run, and the files before and after it."""
+    shutil.rmtree("card", ignore_errors=True)
+    run(EARLIER, options).check_returncode()
+    before = files()
+    outcome = run(LATER, options, ["strace", "-y", "-o", "trace", *strace_options])
+    return outcome, before, files()
+
+
+def targets(options, call):
+    """The name of the file or folder that each such call is made on, when nothing fails."""
+    replace_card(options)
+    return re.findall(rf"^{call}\(\d+<[^>]*/([^/>]*)>", Path("trace").read_text(), re.MULTILINE)
+
+
+def check_new_file_is_not_synced(name):
+    options = ["--save-picture"]
+    nth = 1 + [name in target for target in targets(options, "fsync")].index(True)
+    outcome, before, after = replace_card(options, f"--inject=fsync:error=ENOSPC:when={nth}")
+    assert outcome.stderr == f'picture-maze: "card/{name}": the disk is full\n', outcome
+    assert (outcome.returncode, outcome.stdout) == (2, ""), outcome
+    assert after == before, f"the sync of {name} failed, and left {sorted(after)}"
+
+
+def main():
+    if not shutil.which("strace") or subprocess.run(["strace", "-o", "trace", "true"]).returncode:
+        Path(os.environ["SKIP_FILE"]).write_text("strace doesn't run here")
+        return
+
+    for name in "maze.svg", "reveal.svg", "picture.txt":
+        check_new_file_is_not_synced(name)
+
+
+if __name__ == "__main__":
+    main()
