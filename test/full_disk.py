@@ -4,6 +4,7 @@
 A network drive may accept a write and refuse the sync. The simulated disk never does that, so
 strace supplies the error here.
 """
+import itertools
 import os
 import re
 import shutil
@@ -46,6 +47,24 @@ def check_new_file_is_not_synced(name):
     assert after == before, f"the sync of {name} failed, and left {sorted(after)}"
 
 
+def check_all_or_nothing(options, call):
+    """Wherever the room runs out, for a moment or for good, she has one whole card or the other."""
+    undisturbed, _, finished = replace_card(options)
+    called_on = targets(options, call)
+    assert len(called_on) >= 2, "the drawings are no longer saved by this call"
+    for (nth, target), lasting in itertools.product(enumerate(called_on, 1), ["", "+"]):
+        fault = f"--inject={call}:error=ENOSPC:when={nth}{lasting}"
+        outcome, before, after = replace_card(options, fault)
+        story = f"{fault}, on {target}, gave exit {outcome.returncode} and {sorted(after)}"
+
+        # A folder's sync comes between changes, so by then the only way out may be to finish.
+        if target == "card" and outcome.returncode == 0:
+            assert (outcome.stdout, after) == (undisturbed.stdout, finished), story
+        else:
+            assert (outcome.returncode, outcome.stdout, after) == (2, "", before), story
+            assert re.fullmatch(r'picture-maze: "card.*\n', outcome.stderr), story
+
+
 def main():
     if not shutil.which("strace") or subprocess.run(["strace", "-o", "trace", "true"]).returncode:
         Path(os.environ["SKIP_FILE"]).write_text("strace doesn't run here")
@@ -53,6 +72,8 @@ def main():
 
     for name in "maze.svg", "reveal.svg", "picture.txt":
         check_new_file_is_not_synced(name)
+    for options, call in itertools.product([[], ["--save-picture"]], ["pwrite64", "fsync"]):
+        check_all_or_nothing(options, call)
 
 
 if __name__ == "__main__":
