@@ -60,5 +60,7 @@
 - A file to be saved that's read-only, or is a link, a folder or a pipe, is never replaced, and the
   run is refused. The folder itself may be a link, and is made if it's missing.
 - A full disk isn't a refusal. A run that makes the folder and then finds no room leaves it empty.
+- Once the earlier reveal is gone, every new file is on the disk. So if the folder's own sync finds no
+  room after that, the run finishes the card and exits 0, though a power cut might then undo some of it.
 - A run that's stopped, or whose disk breaks, just as the drawings are put in place may leave a maze
   with no reveal, beside the earlier picture.txt. Running it again makes them all.

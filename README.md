@@ -131,8 +131,8 @@ and options is only tested. So is writing the results out, as SVG, as the previe
   it's a `picture.txt` that looks like an earlier run's. The checks themselves are only tested, and
   can mistake your work: `--save-picture` may replace a `picture.txt` that you typed or touched up in
   full lines of `#` and `.`, or one with a wrong character in it.
-- The earlier reveal isn't removed until both new drawings, and any new `picture.txt`, have been
-  written out. That they're then put in place in the right order is only tested.
+- No file is removed or replaced until both new drawings, and any new `picture.txt`, have been written
+  out and synced. That they're then put in place in the right order is only tested.
 
 **Checked on every run,** before anything is saved
 - The route goes a step at a time from border to border, through every dark cell exactly once.
@@ -157,6 +157,7 @@ is always found is only tested.
   or in what's printed.
 - A wrong option or a card that's too small prints no preview, and makes or changes no folder.
 - A crash, a failing disk or a second run never leaves a maze beside another maze's reveal.
-- A full disk, or a file to be saved that's read-only or a link, changes nothing in the folder.
+- A file to be saved that's read-only or a link changes nothing in the folder. Nor does a full disk,
+  even one that says so only when a file is synced. test/full_disk.py tries every write and sync.
 - The picture that you give is never overwritten, whether it's named, redirected or piped in. But a
   `picture.txt` that you pipe through a filter isn't known for yours if the filter changes it.

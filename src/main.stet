@@ -1,8 +1,8 @@
 // picture-maze PICTURE FOLDER [--seed N] [--card WxH [--min-cell MM]] [--margin N] [--save-picture]
 import cli
-import file_changes { SaveBatch, SaveOptions }
+import file_changes { PendingFile, SaveOptions }
 import io
-import system
+import system { Disk }
 import ./card { Card, CardTooSmall, Layout, MinCell }
 import ./design
 import ./picture { Margin, Picture, PictureError }
@@ -45,31 +45,33 @@ const picture_name = "picture.txt"
 
 // Nothing is replaced or removed without first being looked at, and found not to be a picture. The
 // one exception is a picture.txt that's found to be an earlier run's.
-claim before SaveBatch.stage(_, _, name, _, _) {
+claim before file_changes.with_uncommitted_file_in(_, name, _, _) {
   holds_picture(_, name) returned false
     or (name == picture_name and holds_spare_picture returned true)
 }
 
 claim before io.Folder.remove(_, name, _) { holds_picture(_, name) returned false }
 
-// The earlier reveal is kept until both new drawings have been written out.
-claim before io.Folder.remove(_, _, _) {
-  SaveBatch.stage(name: puzzle_name) returned _ and SaveBatch.stage(name: solved_name) returned _
+// Nothing changes until the disk has taken both new drawings, and any new picture.
+spec fn is_all_written() -> Bool {
+  write_out(name: puzzle_name) returned _
+    and write_out(name: solved_name) returned _
+    and (not should_save_picture returned true or write_out(name: picture_name) returned _)
 }
 
-// The same goes for a picture that's to be saved.
-claim before io.Folder.remove(_, _, _) {
-  not should_save_picture returned true or SaveBatch.stage(name: picture_name) returned _
-}
+claim before io.Folder.remove(_, _, _) { is_all_written() }
+claim before PendingFile.commit_unsynced(_) { is_all_written() }
 
 // Files change only through an `io.Folder`, which follows no link to some other file.
 claim never uses files except [
   files.read,
   io.Folder.open_or_create,
   io.Folder.lock,
-  file_changes.save_many,
-  SaveBatch.stage,
   io.Folder.remove,
+  io.Folder.sync,
+  file_changes.with_uncommitted_file_in,
+  write_out,
+  PendingFile.commit_unsynced,
 ]
 
 // A picture that was piped in has no name to compare, so this goes by what the file holds. No
@@ -104,6 +106,49 @@ fn should_save_picture(folder: io.Folder, text: Str, input: Input) -> Bool {
   false
 }
 
+// A network drive may accept a write, and say that it's full only at the sync. That has to be a
+// whole sync, which covers the file's permissions too.
+fn write_out(folder: io.Folder, name: Str, draft: PendingFile, contents: [u8]) {
+  claim if succeeds { Disk.write_at(data: contents) returned :done }
+  claim if succeeds {
+    after Disk.write_at returned _ { Disk.sync returned :done }
+  }
+
+  if Disk.write_at(draft.file, 0, contents) is :failed(reason) { fail folder.error(name, reason) }
+  if Disk.sync(draft.file, whole: true) is :failed(reason) { fail folder.error(name, reason) }
+}
+
+// Gives `next` a draft of the file, which is safely on the disk but hasn't replaced anything yet.
+inline fn with_draft<E>(
+  folder: io.Folder,
+  name: Str,
+  contents: [u8],
+  next: fn(PendingFile) fails E | io.Error,
+) {
+  options = SaveOptions { mode: 0o666, overwrite: :writable }
+  file_changes.with_uncommitted_file_in(folder, name, options, draft => {
+    write_out(folder, name, draft, contents)
+    next(draft)
+  })
+}
+
+// Makes the last change outlast a power cut. By now the earlier reveal is gone and the new files
+// need no more room, so a full disk is no reason to leave her with half a card.
+fn settle(folder: io.Folder) {
+  folder.sync() catch io.Error { reason: :full, .. } {}
+}
+
+fn put_in_place(folder: io.Folder, draft: PendingFile) {
+  draft.commit_unsynced()
+  settle(folder)
+}
+
+fn replace_maze(folder: io.Folder, draft: PendingFile) {
+  folder.remove(solved_name, durable: false)
+  settle(folder)
+  put_in_place(folder, draft)
+}
+
 // Every file is written out before anything changes, so a refusal or a full disk costs nothing.
 // Then the old reveal goes first and the new one comes last, so however a run ends, a reveal that's
 // in the folder belongs to the maze beside it.
@@ -120,20 +165,16 @@ fn save_all(path: Path, puzzle: Str, solved: Str, laid_out: Text?, input: Input)
     none
   }
 
-  // A batch puts its file in place as it ends. Each has just one, since a full batch doesn't wait.
-  options = SaveOptions { mode: 0o666, overwrite: :writable }
-  file_changes.save_many(last => {
-    last.stage(folder, solved_name, options, add => add(solved))
-    file_changes.save_many(second => {
-      if new_picture is some(text) {
-        second.stage(folder, picture_name, options, add => add(text))
-      }
-
-      file_changes.save_many(first => {
-        first.stage(folder, puzzle_name, options, add => add(puzzle))
-        folder.remove(solved_name)
+  with_draft(folder, solved_name, solved, solved_draft => {
+    with_draft(folder, puzzle_name, puzzle, puzzle_draft => {
+      text = new_picture else return replace_maze(folder, puzzle_draft)
+      with_draft(folder, picture_name, text, picture_draft => {
+        replace_maze(folder, puzzle_draft)
+        put_in_place(folder, picture_draft)
       })
     })
+
+    put_in_place(folder, solved_draft)
   })
 }
 
@@ -183,7 +224,10 @@ fn read_input(options: Options) -> Input {
 
 fn run(options: Options) {
   // Unless she asks for it, picture.txt isn't made, changed or removed.
-  claim before SaveBatch.stage(_, _, name, _, _) { options.save_picture or name != picture_name }
+  claim before file_changes.with_uncommitted_file_in(_, name, _, _) {
+    options.save_picture or name != picture_name
+  }
+
   claim before io.Folder.remove(_, name, _) { name != picture_name }
 
   // If she does, it's the picture that the maze was made from.

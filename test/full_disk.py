@@ -16,7 +16,11 @@ EARLIER, LATER = ".#.\n###\n", "#.#\n#.#\n###\n"
 
 def run(picture, options, tracer=()):
     command = [*tracer, os.environ["PROGRAM"], "-", "card", *options]
-    return subprocess.run(command, input=picture, capture_output=True, text=True)
+    outcome = subprocess.run(command, input=picture, capture_output=True, text=True)
+
+    # A development build also logs each kind of call that failed. A release doesn't.
+    outcome.stderr = re.sub(r"Disk\.\w+ failed: full \(said once an hour\)\n", "", outcome.stderr)
+    return outcome
 
 
 def files():
