@@ -721,3 +721,97 @@ test "whatever fails, picture.txt is whole, and is new if the reveal is" with sc
 test "two runs that save their pictures in one folder take turns" with scenarios {
   with_tool(() => check_concurrent("dot.txt card --save-picture", "bar.txt card --save-picture"))
 }
+
+fn kept_note(name: Str) -> Text {
+  "picture-maze: the earlier picture.txt is kept as \"card/{name}\"\n"
+}
+
+test "her touch-ups survive a repeat of the command" with scenarios {
+  command = "- card --card 210x297 --save-picture"
+  with_tool(() => {
+    first = run_command(command, input: samples.heart)
+    saved = read_file("card/picture.txt") else panic("it was asked for")
+    touched_up = "#{saved[1..]}"
+    write_file("card/picture.txt", touched_up)
+    expect run_command(command, input: samples.heart)
+      == CommandResult { stdout: first.stdout, stderr: kept_note("picture-1.txt") }
+    expect read_file("card/picture-1.txt") == touched_up and read_file("card/picture.txt") == saved
+  })
+}
+
+test "a kept picture can be given back, and isn't kept again for nothing" with scenarios {
+  two_dots = """
+    .......+..
+    .......+..
+    ++##++##..
+    ..##..##..
+    ..........
+    ..........
+
+    Maze: 10 by 6 cells
+    Dark cells on the route (#): 8
+    Light cells on the route (+): 6
+    Turns on the route: 58% of 12 steps
+    Turns in false passages: 58% of 43 steps
+
+    """
+  three_dots = """
+    .......+..
+    .......+..
+    ++##++##..
+    ..##++##..
+    ....##....
+    ....##....
+    ..........
+    ..........
+
+    Maze: 10 by 8 cells
+    Dark cells on the route (#): 12
+    Light cells on the route (+): 8
+    Turns on the route: 61% of 18 steps
+    Turns in false passages: 61% of 57 steps
+
+    """
+  with_tool(() => {
+    write_file("card/picture.txt", "#.#\n.#.\n")
+    expect run_command("- card --margin 1 --save-picture", input: "X X\n")
+      == CommandResult { stdout: two_dots, stderr: kept_note("picture-1.txt") }
+    expect run_command("card/picture-1.txt card --margin 1 --save-picture")
+      == CommandResult { stdout: three_dots, stderr: kept_note("picture-2.txt") }
+
+    before = all_files()
+    expect run_command("card/picture-1.txt card --margin 1 --save-picture")
+      == CommandResult { stdout: three_dots }
+    expect run_command("card/picture.txt card --margin 2 --save-picture").exit_code == 2
+    expect all_files() == before and read_file("card/picture-3.txt") is none
+  })
+}
+
+test "a picture with a wrong character is kept, under the first name that's free" with scenarios {
+  printed = """
+    .....+..
+    .....+..
+    ..####..
+    ..####..
+    ++##....
+    ..##....
+    ........
+    ........
+
+    Maze: 8 by 8 cells
+    Dark cells on the route (#): 12
+    Light cells on the route (+): 4
+    Turns on the route: 64% of 14 steps
+    Turns in false passages: 65% of 43 steps
+
+    """
+  with_tool(() => {
+    write_file("card/picture.txt", "X X\n Xo\n")
+    write_file("card/picture-1.txt", "for Mum\n")
+    write_file("card/picture-3.txt", "##\n")
+    expect run_command("- card --margin 1 --save-picture", input: "##\n#.\n")
+      == CommandResult { stdout: printed, stderr: kept_note("picture-2.txt") }
+    expect [1, 2, 3].map(number => read_file("card/picture-{number}.txt"))
+      == ["for Mum\n", "X X\n Xo\n", "##\n"]
+  })
+}

@@ -49,6 +49,19 @@ for command in 'save mine.txt' 'save - < mine.txt' 'echo X | save -' 'save <(ech
   expect_outcome "$command" "0 , maze.svg picture.txt reveal.svg ... .#. ..."
 done
 
+# A run can't tell that part of picture.txt came from there, so it keeps the whole.
+kept='picture-maze: the earlier picture.txt is kept as "card/picture-1.txt"'
+for command in \
+  'head -1 card/picture.txt | save -' \
+  '{ read -r first; save -; } < card/picture.txt'; do
+  rm -rf card && mkdir card && printf '#.#\n.#.\n' | tee mine.txt > card/picture.txt
+  message=$(eval "$command" 2>&1 > /dev/null)
+  if [ "$? $message" != "0 $kept" ] || ! cmp mine.txt card/picture-1.txt; then
+    echo "$command: $message"
+    exit 1
+  fi
+done
+
 # Looking for a picture doesn't hang on a named pipe, which can't be replaced either.
 rm -rf card && mkdir card && mkfifo card/maze.svg
 echo '.#' | timeout 20 "$PROGRAM" - card 2> /dev/null
