@@ -1,8 +1,9 @@
 // These tests run the real main on a simulated machine.
 import file_details
 import server/scenarios {
-  CommandResult, check_concurrent, main_host, read_file, run_command, write_file,
+  CommandResult, check_concurrent, main_host, read_file, read_file_bytes, run_command, write_file,
 }
+import sim
 import ./samples
 
 const dot_preview = """
@@ -813,5 +814,100 @@ test "a picture with a wrong character is kept, under the first name that's free
       == CommandResult { stdout: printed, stderr: kept_note("picture-2.txt") }
     expect [1, 2, 3].map(number => read_file("card/picture-{number}.txt"))
       == ["for Mum\n", "X X\n Xo\n", "##\n"]
+  })
+}
+
+// What she may do in a folder, one thing after another.
+type Step =
+  | type_bytes(List<u8>)
+  | type_picture(Sketch)
+  | leave_note(number: SmallNumber)
+  | make_card(Sketch, source: Source, margin: SmallNumber, saves_picture: Bool)
+
+type SmallNumber = Int where 0 <= it <= 3
+
+table Sketch | text: Str {
+  dot        | ".#\n"
+  bar        | "###\n"
+  in_x       | "X X\r\n"
+  mistyped   | "#o\n"
+}
+
+table Source | operand: Str {
+  piped      | "-"
+  saved      | "card/picture.txt"
+  kept       | "card/picture-1.txt"
+}
+
+// Runs a command, and checks that it has lost nothing and left no needless copy.
+fn expect_nothing_lost(command: Str, input: Str) {
+  (before, held) = (all_files(), read_file_bytes("card/picture.txt"))
+  outcome = run_command(command, input: input)
+  after = all_files()
+  if outcome.exit_code != 0 {
+    expect after == before
+    return
+  }
+
+  replaceable = ["card/maze.svg", "card/reveal.svg", "card/picture.txt"]
+  expect before.all((name, bytes) => replaceable.has(name) or after.get(name) == bytes)
+
+  added = after.keys().filter(name => not before.has(name) and not replaceable.has(name))
+  if held is some(bytes) and read_file_bytes("card/picture.txt") != bytes {
+    var number = 1
+    while before.has("card/picture-{number}.txt") { number += 1 }
+    expect added == ["card/picture-{number}.txt"] and read_file_bytes(added[0]) == bytes
+    expect outcome.stderr == kept_note("picture-{number}.txt")
+  } else {
+    expect added.is_empty() and outcome.stderr == ""
+  }
+}
+
+test "whatever she types and runs, no run loses what picture.txt held" (steps: [Step; 6])
+    with scenarios {
+  with_tool(() => {
+    for step in steps {
+      match step {
+        :type_bytes(bytes) => write_file("card/picture.txt", bytes)
+        :type_picture(sketch) => write_file("card/picture.txt", sketch.text)
+        :leave_note(number) => write_file("card/picture-{number}.txt", "for Mum")
+        :make_card(sketch, source, margin, saves_picture) => {
+          option = if saves_picture { "--save-picture" } else { "" }
+          expect_nothing_lost("{source.operand} card --margin {margin} {option}", sketch.text)
+        }
+      }
+    }
+  })
+}
+
+test "however a run ends, what picture.txt held is there or is kept whole" with scenarios {
+  with_tool(() => {
+    expect run_command("dot.txt card --save-picture").exit_code == 0
+    simulate(() => { _ = run_command("bar.txt card --save-picture") })
+    expect [(".#\n", none), (".#\n", ".#\n"), ("###\n", ".#\n")].any(((saved, kept)) => {
+      read_file("card/picture.txt") == saved and read_file("card/picture-1.txt") == kept
+    })
+  })
+}
+
+// An editor takes no lock, so the instant between the last look and the rename can't be guarded.
+test "a touch-up that she saves during a run isn't lost" with scenarios {
+  operation = each(1..=100)
+  with_tool(() => {
+    expect run_command("dot.txt card --save-picture").exit_code == 0
+    (_, drawings_then) = sim.pause_at_file_operation(
+      operation,
+      1m,
+      () => run_command("bar.txt card --save-picture"),
+      _ => {
+        write_file("card/picture.txt", "#.#\n")
+        saved_in("card")
+      },
+    )
+
+    if operation == 100 { expect drawings_then is none }  // So no operation was left out.
+    if drawings_then is some((puzzle, _)) and puzzle == drawings_of(".#", 1).0 {
+      expect all_files().any((_, bytes) => bytes == "#.#\n".bytes)
+    }
   })
 }
