@@ -1,13 +1,7 @@
 # Notes
 
 ## Open questions about the spec
-- May `--save-picture` replace a picture.txt that's her own picture? It's taken not to, by rule 6. The
-  run is refused if that file is the one that she gave, or isn't written as a run would write it.
-- A pipe has no name, so a picture.txt with the very bytes that were piped in counts as the one that
-  she gave. Is that too careful? It may be only an earlier run's copy. Naming the file avoids it.
-- Should touch-ups be safe from a run that's given some other picture? If they leave picture.txt as
-  full lines of `#` and `.`, it looks like an earlier run's, and is replaced. So is one that reaches
-  the pipe through a filter that changes its bytes.
+None.
 
 ## Rules that must always hold
 1. My maze has exactly one solution. No false passage is a shortcut.
@@ -18,14 +12,16 @@
 5. The maze that I print has those very walls and no shading, and the reveal shades its solution.
    All of it is on the page, its passages are clear, and an arrow marks each door.
 6. I'm never left with a maze beside another maze's reveal, and my picture is never overwritten.
-7. A run that finds no room for all its files, or may not replace one, leaves my folder as it was.
+7. A run that's refused, or finds no room, leaves my files as they were.
 8. Printed at full size, both drawings are exactly my card's size, no cell is narrower than I asked,
    and there's no ink within 5 mm of the edge.
 9. The solution draws my whole picture, centred, never cropped or stretched, with at least my margin
    around it.
 10. No refusal prints a preview, or makes or changes a folder.
 11. The saved picture, given back with the same seed and no card or margin, makes the very same maze.
-12. Asking for the saved picture changes nothing in the maze, the reveal or what's printed.
+12. Asking for the saved picture changes nothing in the maze, the reveal or the preview.
+13. Nothing that picture.txt held is ever lost, however a run ends. No run changes or removes a kept
+    file.
 
 ## Other rules that a user would notice
 - `X`, `x`, `*`, `@`, `1` and `█` are dark too, and a space and `0` are light. Any other character is
@@ -55,12 +51,16 @@
 - A picture that's all dark has no false passages.
 - If the folder's maze.svg or reveal.svg can be read as a picture, it may be the one that was piped
   in, so the run is refused and changes neither. It's refused too if one of them can't be read.
-- If her own picture.txt already holds just what `--save-picture` would save, it's left alone, and the
-  run goes ahead. One that can't be read is refused, and one that isn't a picture is replaced.
+- If she gives picture.txt and it already holds just what `--save-picture` would save, it's left alone,
+  and the run goes ahead. A picture.txt that can't be read can't be kept, so the run is refused.
+- A kept file has picture.txt's permissions, or tighter ones, but its owner can always change it.
+- If she saves picture.txt while a run is replacing the maze, that's kept too, with a line of its own.
+  An editor takes no lock, so a save in the instant after the run's last look can't be seen.
 - A file to be saved that's read-only, or is a link, a folder or a pipe, is never replaced, and the
   run is refused. The folder itself may be a link, and is made if it's missing.
 - A full disk isn't a refusal. A run that makes the folder and then finds no room leaves it empty.
 - Once the earlier reveal is gone, every new file is on the disk. So if the folder's own sync finds no
   room after that, the run finishes the card and exits 0, though a power cut might then undo some of it.
 - A run that's stopped, or whose disk breaks, just as the drawings are put in place may leave a maze
-  with no reveal, beside the earlier picture.txt. Running it again makes them all.
+  with no reveal, beside the earlier picture.txt. Running it again makes them all, and may keep a
+  second copy of that picture.

@@ -93,12 +93,19 @@ run that:
     cp card/picture.txt mine.txt
     out/picture-maze mine.txt card --card 210x297
 
-Work on a copy, since the next `--save-picture` replaces an earlier run's `picture.txt`, and can't
-always tell that you've edited it. Without the option, the file is left alone.
+Nothing in `picture.txt` is lost. Before a run replaces it with anything different, the old file is
+kept beside it, byte for byte, whether it's your work or an earlier run's. It gets the first name that's
+free of `picture-1.txt`, `picture-2.txt` and so on, and a line on standard error tells you which:
 
-A run that would overwrite your own picture is refused, and changes nothing. That's when `picture.txt`
-is the file that you gave, has the very text that you piped in, or is a picture that isn't written in
-full lines of `#` and `.`. Move it, or name another folder.
+    picture-maze: the earlier picture.txt is kept as "card/picture-1.txt"
+
+No run changes or removes a kept file, so delete those that you don't want. Without the option,
+`picture.txt` is left alone.
+
+A run that would overwrite the picture that you gave it is refused, and changes nothing. That's when
+you name `picture.txt`, redirect it with `<`, or pipe in its very bytes. Move it, or name another
+folder. A run can't tell that you gave it if a filter such as `head -1` has changed it, or if the shell
+has read some of it first or opened it for writing too. Then it's kept and replaced like any other.
 
 ## What you can rely on
 
@@ -127,10 +134,10 @@ and options is only tested. So is writing the results out, as SVG, as the previe
 - The text for `picture.txt` is the picture that the maze was made from, with a full line for each row,
   `#` for dark and `.` for light, and nothing else.
 - Without `--save-picture`, `picture.txt` isn't made, changed or removed.
-- Every file is checked before it's replaced or removed. It's kept if it reads as a picture, unless
-  it's a `picture.txt` that looks like an earlier run's. The checks themselves are only tested, and
-  can mistake your work: `--save-picture` may replace a `picture.txt` that you typed or touched up in
-  full lines of `#` and `.`, or one with a wrong character in it.
+- `picture.txt` is replaced only if what it held when it was last read has been written to a new file
+  and synced, or is just what replaces it. Choosing that file's name is only tested.
+- Any other file is checked before it's replaced or removed, and stays if it reads as a picture. The
+  check itself is only tested. A run that fails while keeping `picture.txt` takes its own copy back.
 - No file is removed or replaced until both new drawings, and any new `picture.txt`, have been written
   out and synced. That they're then put in place in the right order is only tested.
 
@@ -154,10 +161,13 @@ is always found is only tested.
   5 mm of the edge. Their maze is the one that you'd get by typing the laid-out picture yourself.
   test/measure.py checks those from the files.
 - The saved picture makes the very same maze again, and asking for it changes nothing in the drawings
-  or in what's printed.
+  or the preview.
 - A wrong option or a card that's too small prints no preview, and makes or changes no folder.
 - A crash, a failing disk or a second run never leaves a maze beside another maze's reveal.
 - A file to be saved that's read-only or a link changes nothing in the folder. Nor does a full disk,
   even one that says so only when a file is synced. test/full_disk.py tries every write and sync.
-- The picture that you give is never overwritten, whether it's named, redirected or piped in. But a
-  `picture.txt` that you pipe through a filter isn't known for yours if the filter changes it.
+- The picture that you give is never overwritten, whether it's named, redirected or piped in, within the
+  limit above.
+- After a crash, a power cut or a failing disk, what `picture.txt` held is still there, or is kept whole.
+  A touch-up that you save during a run is kept too, unless it's in the last instant before the file is
+  replaced.

@@ -1,8 +1,10 @@
 // picture-maze PICTURE FOLDER [--seed N] [--card WxH [--min-cell MM]] [--margin N] [--save-picture]
 import cli
 import file_changes { PendingFile, SaveOptions }
+import file_details
 import io
 import system { Disk }
+import unix { FileControl }
 import ./card { Card, CardTooSmall, Layout, MinCell }
 import ./design
 import ./picture { Margin, Picture, PictureError }
@@ -37,20 +39,33 @@ data Input {
   redirected: io.Stat?,  // the file that's standard input, as after `< heart.txt`
 }
 
+// A new file that's safely on the disk, but doesn't have its name yet.
+type Draft { name: Str, pending: read PendingFile }
+
 type PictureInTheWay {}
 
 const puzzle_name = "maze.svg"
 const solved_name = "reveal.svg"
 const picture_name = "picture.txt"
+const usual_options = SaveOptions { mode: 0o666, overwrite: :writable }
 
-// Nothing is replaced or removed without first being looked at, and found not to be a picture. The
-// one exception is a picture.txt that's found to be an earlier run's.
-claim before file_changes.with_uncommitted_file_in(_, name, _, _) {
-  holds_picture(_, name) returned false
-    or (name == picture_name and holds_spare_picture returned true)
+// No file is replaced but picture.txt, and one that's been looked at and found not to be a picture.
+claim before file_changes.with_uncommitted_file_in(_, name, options, _) {
+  options.overwrite == :nothing or name == picture_name or holds_picture(_, name) returned false
 }
 
-claim before io.Folder.remove(_, name, _) { holds_picture(_, name) returned false }
+// Nor is one removed, unless this run has just made it.
+claim before io.Folder.remove(_, name, _) {
+  holds_picture(_, name) returned false or last unused_name returned name
+}
+
+// Whatever picture.txt held at the last look has been kept, or is the very thing that replaces it.
+claim before Draft.put_in_place(draft, _) {
+  draft.name != picture_name
+    or last contents_of(_, picture_name) returned none
+    or (last contents_of(_, picture_name) returned some(held)
+      and (keep(_, held) returned _ or write_out(name: picture_name, contents: held) returned _))
+}
 
 // Nothing changes until the disk has taken both new drawings, and any new picture.
 spec fn is_all_written() -> Bool {
@@ -68,17 +83,21 @@ claim never uses files except [
   io.Folder.open_or_create,
   io.Folder.lock,
   io.Folder.remove,
-  io.Folder.sync,
+  sync_names,
   file_changes.with_uncommitted_file_in,
   write_out,
   PendingFile.commit_unsynced,
 ]
 
+fn contents_of(folder: io.Folder, name: Str) -> List<u8>? {
+  if folder.stat(name)?.kind != :file { return none }  // Reading a named pipe would wait forever.
+  folder.read(name)
+}
+
 // A picture that was piped in has no name to compare, so this goes by what the file holds. No
 // drawing can be read as a picture.
 fn holds_picture(folder: io.Folder, name: Str) -> Bool {
-  if folder.stat(name)?.kind != :file { return false }  // Reading a named pipe would wait forever.
-  contents = folder.read(name)
+  contents = contents_of(folder, name) else return false
   _ = picture.parse(contents) catch _ { return false }
   true
 }
@@ -91,18 +110,13 @@ fn Input.may_be(self, file: io.Stat, contents: [u8]) -> Bool {
   contents == @contents
 }
 
-// Whether picture.txt is written just as a run saves it, and isn't what this run was given.
-fn holds_spare_picture(folder: io.Folder, input: Input) -> Bool {
-  file = folder.stat(picture_name) else return false
-  contents = folder.read(picture_name)
-  held = picture.parse(contents) catch _ { return false }
-  contents == held.text().bytes and not input.may_be(file, contents)
-}
-
-// Returns false if picture.txt is hers and already holds that text, and fails if she'd lose it.
+// A picture.txt that she gave is never replaced, so the run fails unless it holds that text
+// already.
 fn should_save_picture(folder: io.Folder, text: Str, input: Input) -> Bool {
-  if not holds_picture(folder, picture_name) or holds_spare_picture(folder, input) { return true }
-  if folder.read(picture_name) != text.bytes { fail PictureInTheWay {} }
+  file = folder.stat(picture_name) else return true
+  held = contents_of(folder, picture_name) else return true
+  if not input.may_be(file, held) { return true }
+  if held != text.bytes { fail PictureInTheWay {} }
   false
 }
 
@@ -118,35 +132,89 @@ fn write_out(folder: io.Folder, name: Str, draft: PendingFile, contents: [u8]) {
   if Disk.sync(draft.file, whole: true) is :failed(reason) { fail folder.error(name, reason) }
 }
 
-// Gives `next` a draft of the file, which is safely on the disk but hasn't replaced anything yet.
+// The draft is dropped unless `next` puts it in place.
 inline fn with_draft<E>(
   folder: io.Folder,
   name: Str,
   contents: [u8],
-  next: fn(PendingFile) fails E | io.Error,
+  options: SaveOptions = usual_options,
+  next: fn(Draft) fails E | io.Error,
 ) {
-  options = SaveOptions { mode: 0o666, overwrite: :writable }
-  file_changes.with_uncommitted_file_in(folder, name, options, draft => {
-    write_out(folder, name, draft, contents)
-    next(draft)
+  file_changes.with_uncommitted_file_in(folder, name, options, pending => {
+    write_out(folder, name, pending, contents)
+    next(Draft { name, pending })
   })
+}
+
+// Makes the folder's changes so far outlast a power cut. A handle whose sync has failed never syncs
+// again, and complains as it's dropped, so each sync opens and closes one of its own.
+fn sync_names(folder: io.Folder) {
+  claim if succeeds { io.Folder.sync returned _ }
+
+  reopened = match FileControl.reopen(folder.handle) {
+    :ok(handle) => file_details.folder_of(io.File.of(handle, folder.name))
+    :failed(reason) => fail folder.error("", reason)
+  }
+
+  reopened.sync() catch e {
+    _ = Disk.close(reopened.handle)
+    fail e
+  }
+}
+
+fn unused_name(folder: io.Folder) -> Text {
+  claim if succeeds { result != picture_name }
+
+  var number = 1
+  while folder.exists("picture-{number}.txt") { number += 1 }
+  "picture-{number}.txt"
+}
+
+// Saves a copy of picture.txt that's no easier for others to read, and tells her where it is.
+fn keep(folder: io.Folder, held: [u8]) {
+  claim if succeeds {
+    write_out(contents: held) returned _ and io.Folder.remove never called
+  }
+
+  claim if succeeds {
+    after PendingFile.commit_unsynced returned _ { sync_names returned _ }
+  }
+
+  name = unused_name(folder)
+  mode = (file_details.metadata_in(folder, picture_name)?.mode else 0) & 0o666 | 0o600
+  options = SaveOptions { mode, overwrite: :nothing }
+  with_draft(folder, name, held, options, draft => draft.pending.commit_unsynced())
+  sync_names(folder) catch e {
+    folder.remove(name, durable: false)  // The run stops here, so picture.txt still has it all.
+    fail e
+  }
+
+  say("the earlier {picture_name} is kept as \"{folder.name_of(name)}\"")
+}
+
+// Keeps what picture.txt holds, unless it's the bytes that are safe already. Returns what's safe
+// now.
+fn keep_picture(folder: io.Folder, safe: [u8]) -> List<u8> {
+  held = contents_of(folder, picture_name) else return safe
+  if held != safe { keep(folder, held) }
+  held
 }
 
 // Makes the last change outlast a power cut. By now the earlier reveal is gone and the new files
 // need no more room, so a full disk is no reason to leave her with half a card.
 fn settle(folder: io.Folder) {
-  folder.sync() catch io.Error { reason: :full, .. } {}
+  sync_names(folder) catch io.Error { reason: :full, .. } {}
 }
 
-fn put_in_place(folder: io.Folder, draft: PendingFile) {
-  draft.commit_unsynced()
+fn Draft.put_in_place(self, folder: io.Folder) {
+  @pending.commit_unsynced()
   settle(folder)
 }
 
-fn replace_maze(folder: io.Folder, draft: PendingFile) {
+fn replace_maze(folder: io.Folder, draft: Draft) {
   folder.remove(solved_name, durable: false)
   settle(folder)
-  put_in_place(folder, draft)
+  draft.put_in_place(folder)
 }
 
 // Every file is written out before anything changes, so a refusal or a full disk costs nothing.
@@ -169,12 +237,14 @@ fn save_all(path: Path, puzzle: Str, solved: Str, laid_out: Text?, input: Input)
     with_draft(folder, puzzle_name, puzzle, puzzle_draft => {
       text = new_picture else return replace_maze(folder, puzzle_draft)
       with_draft(folder, picture_name, text, picture_draft => {
+        safe = keep_picture(folder, text)
         replace_maze(folder, puzzle_draft)
-        put_in_place(folder, picture_draft)
+        _ = keep_picture(folder, safe)  // Her editor takes no lock, and may have saved meanwhile.
+        picture_draft.put_in_place(folder)
       })
     })
 
-    put_in_place(folder, solved_draft)
+    solved_draft.put_in_place(folder)
   })
 }
 
@@ -254,8 +324,11 @@ fn run(options: Options) {
   io.write_stdout(shown.text(layout))
 }
 
+fn say(message: Str) { Log.line("picture-maze: {system.unquoted_line(message)}") }
+
 fn report(exit_code: u8, message: Str) -> u8 {
-  io.report(exit_code, "picture-maze: {system.unquoted_line(message)}")
+  say(message)
+  exit_code
 }
 
 fn main() -> u8 {

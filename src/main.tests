@@ -620,7 +620,7 @@ test "an earlier run's picture is replaced, but not by a refusal or without aski
   with_tool(() => {
     expect run_command("- card --card 58x66 --seed 2 --save-picture", input: steps).exit_code == 0
     expect run_command("- card --save-picture --margin 1", input: "X X\n")
-      == CommandResult { stdout: printed }
+      == CommandResult { stdout: printed, stderr: kept_note("picture-1.txt") }
     expect run_command("- card", input: "##\n") == CommandResult { stdout: all_dark }
 
     before = all_files()
@@ -642,22 +642,13 @@ test "an earlier run's copy of her picture is replaced, if it can be told apart"
   })
 }
 
-test "a picture.txt that no run would have saved is hers, whichever she gives" with scenarios {
-  typed = each("X.\n", "#.\r\n", "#.", "#.\n#\n")
+test "a picture.txt that she didn't give is kept and replaced, however it's written"
+    with scenarios {
+  typed = each("X.\n", "#.\r\n", "#.", "#.\n#\n", "", "..\n", "Happy birthday")
   with_tool(() => {
     write_file("card/picture.txt", typed)
-    before = all_files()
-    expect run_command("{each("bar.txt", "-")} card --save-picture", input: "###")
-      == refusal(2, "saving there would overwrite the picture")
-    expect all_files() == before
-  })
-}
-
-test "a picture.txt that isn't a picture is replaced" with scenarios {
-  with_tool(() => {
-    write_file("card/picture.txt", each("", "..\n", "Happy birthday"))
-    expect run_command("bar.txt card --save-picture").exit_code == 0
-    expect read_file("card/picture.txt") == "###\n"
+    expect run_command("{each("bar.txt", "-")} card --save-picture", input: "###").exit_code == 0
+    expect read_file("card/picture.txt") == "###\n" and read_file("card/picture-1.txt") == typed
   })
 }
 
@@ -673,10 +664,10 @@ test "her picture.txt is left alone if it's already what would be saved" with sc
   })
 }
 
-test "with any amount of room, a run saves all three files or changes nothing" with scenarios {
+test "with any amount of room, a run saves all its files or changes nothing" with scenarios {
   (puzzle, solved) = drawings_of("###", 1)
-  needed = "{puzzle else ""}{solved else ""}###\n".size
-  room = each(0, (solved else "").size + 3, needed - 4, needed - 1, needed)
+  needed = "{puzzle else ""}{solved else ""}###\n.#\n".size
+  room = each(0, (solved else "").size + 3, needed - 7, needed - 4, needed - 3, needed - 1, needed)
   with_tool(() => {
     expect run_command("dot.txt card --save-picture").exit_code == 0
     before = all_files()
@@ -684,7 +675,7 @@ test "with any amount of room, a run saves all three files or changes nothing" w
     outcome = run_command("bar.txt card --save-picture")
     if room == needed {
       expect outcome.exit_code == 0 and saved_in("card") == (puzzle, solved)
-      expect read_file("card/picture.txt") == "###\n"
+      expect read_file("card/picture.txt") == "###\n" and read_file("card/picture-1.txt") == ".#\n"
     } else {
       expect outcome.exit_code == 2 and all_files() == before
     }
@@ -814,6 +805,54 @@ test "a picture with a wrong character is kept, under the first name that's free
       == CommandResult { stdout: printed, stderr: kept_note("picture-2.txt") }
     expect [1, 2, 3].map(number => read_file("card/picture-{number}.txt"))
       == ["for Mum\n", "X X\n Xo\n", "##\n"]
+  })
+}
+
+test "a name is taken by anything that has it, even a broken link" with scenarios {
+  with_tool(() => {
+    write_file("card/picture.txt", "#\n")
+    write_file("card/picture-1.txt", "for Mum")
+    write_file("card/notes.txt", "Happy birthday")
+    each(Obstacle.all).put_at("card/picture-1.txt")
+    expect run_command("bar.txt card --save-picture").stderr == kept_note("picture-2.txt")
+    expect read_file("card/picture-2.txt") == "#\n" and read_file("card/missing.txt") is none
+  })
+}
+
+test "a kept picture is as private as it was" with scenarios {
+  mode = each(0o600, 0o640, 0o644)
+  with_tool(() => {
+    write_file("card/picture.txt", "#\n")
+    main_host().edit_disk(disk => {
+      with Fs, Disk, FileInfo, FileControl = edit disk {
+        file_details.chmod("card/picture.txt", mode)
+      }
+    })
+
+    expect run_command("bar.txt card --save-picture").exit_code == 0
+    expect mode_of("card/picture.txt") == mode and mode_of("card/picture-1.txt") == mode
+  })
+}
+
+test "a picture is kept on a drive with no links, swaps or folder syncs" with scenarios {
+  with_tool(() => {
+    main_host().edit_disk(disk => {
+      disk.can_sync_folders = false
+      disk.supports_links = false
+      disk.supports_swaps = false
+      disk.supports_new_renames = false
+    })
+
+    expect run_command("dot.txt card --save-picture").exit_code == 0
+    expect_nothing_lost("- card --save-picture", "###")
+    expect saved_in("card") == drawings_of("###", 1)
+  })
+}
+
+test "two runs at once each keep the picture that they replace" with scenarios {
+  with_tool(() => {
+    write_file("card/picture.txt", "X X")
+    check_concurrent("dot.txt card --save-picture", "bar.txt card --save-picture")
   })
 }
 

@@ -63,7 +63,8 @@ def check_all_or_nothing(options, call):
 
         # A folder's sync comes between changes, so by then the only way out may be to finish.
         if target == "card" and outcome.returncode == 0:
-            assert (outcome.stdout, after) == (undisturbed.stdout, finished), story
+            assert (outcome.stdout, outcome.stderr) == (undisturbed.stdout, undisturbed.stderr), story
+            assert after == finished, story
         else:
             assert (outcome.returncode, outcome.stdout, after) == (2, "", before), story
             assert re.fullmatch(r'picture-maze: "card.*\n', outcome.stderr), story
@@ -74,7 +75,7 @@ def main():
         Path(os.environ["SKIP_FILE"]).write_text("strace doesn't run here")
         return
 
-    for name in "maze.svg", "reveal.svg", "picture.txt":
+    for name in "maze.svg", "reveal.svg", "picture.txt", "picture-1.txt":
         check_new_file_is_not_synced(name)
     for options, call in itertools.product([[], ["--save-picture"]], ["pwrite64", "fsync"]):
         check_all_or_nothing(options, call)

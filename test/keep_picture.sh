@@ -1,6 +1,7 @@
 #!/bin/bash
 # However a real shell hands over a picture that's in the way, it's still there afterward.
 set -u
+export LC_ALL=C  # for the order of a listing
 
 for name in maze.svg reveal.svg; do
   for command in \
@@ -19,7 +20,7 @@ for name in maze.svg reveal.svg; do
   done
 done
 
-# --save-picture doesn't replace the picture.txt that it's given, but does replace a copy of it.
+# --save-picture doesn't replace the picture.txt that it's given, but keeps and replaces a copy.
 save() { "$PROGRAM" "$1" card --margin 1 --save-picture; }
 
 expect_outcome() {
@@ -45,12 +46,12 @@ for command in \
   expect_outcome "$command" "2 picture-maze: saving there would overwrite the picture, picture.txt .#"
 done
 
+kept='picture-maze: the earlier picture.txt is kept as "card/picture-1.txt"'
 for command in 'save mine.txt' 'save - < mine.txt' 'echo X | save -' 'save <(echo X)'; do
-  expect_outcome "$command" "0 , maze.svg picture.txt reveal.svg ... .#. ..."
+  expect_outcome "$command" "0 $kept, maze.svg picture-1.txt picture.txt reveal.svg ... .#. ..."
 done
 
 # A run can't tell that part of picture.txt came from there, so it keeps the whole.
-kept='picture-maze: the earlier picture.txt is kept as "card/picture-1.txt"'
 for command in \
   'head -1 card/picture.txt | save -' \
   '{ read -r first; save -; } < card/picture.txt'; do
