@@ -950,3 +950,21 @@ test "a touch-up that she saves during a run isn't lost" with scenarios {
     }
   })
 }
+
+fn in_the_way(file: Str, why: Str) -> CommandResult {
+  refusal(2, "\"{file}\" is in the way: {why}. Move it, or name another folder.")
+}
+
+const would_overwrite = "saving there would overwrite the picture"
+
+test "a refusal names the picture or the link that's in the way, and says what to do"
+    with scenarios {
+  with_tool(() => {
+    write_file("card/picture.txt", "#\n")
+    expect run_command("card/picture.txt card --margin 2 --save-picture")
+      == in_the_way("card/picture.txt", would_overwrite)
+
+    make_link("picture.txt", "card/maze.svg")
+    expect run_command("dot.txt card") == in_the_way("card/maze.svg", "it's a link")
+  })
+}
