@@ -141,14 +141,22 @@ test "with any amount of room, a run saves both drawings or changes nothing" wit
   })
 }
 
-type Obstacle = read_only | folder | pipe | link | broken_link
+table Obstacle | why: Str {
+  read_only    | "it's read-only, or you aren't allowed to replace it"
+  unreadable   | "you aren't allowed to read it"
+  folder       | "it's a folder"
+  pipe         | "it's a pipe, a socket or a device"
+  link         | "it's a link"
+  broken_link  | "it's a link"
+}
 
 fn Obstacle.put_at(self, file: Path) {
   main_host().edit_disk(disk => {
-    if self != :read_only { _ = disk.files.swap_remove("{file}") }
+    if self is not :read_only | :unreadable { _ = disk.files.swap_remove("{file}") }
     with Fs, Disk, FileInfo, FileControl = edit disk {
       match self {
         :read_only => file_details.chmod(file, 0o444)
+        :unreadable => file_details.chmod(file, 0o200)
         :folder => { Fs.folders["{file}"] = true }
         :pipe => file_details.make_pipe(file, 0o644)
         :link => file_details.make_symlink("notes.txt", file)
@@ -165,8 +173,7 @@ test "if either drawing can't be replaced, nothing changes" with scenarios {
     write_file("card/notes.txt", "Happy birthday")
     obstacle.put_at("card/{name}")
     before = all_files()
-    outcome = run_command("bar.txt card")
-    expect outcome.exit_code == 2 and outcome.stderr.contains("card/{name}")
+    expect run_command("bar.txt card") == in_the_way("card/{name}", obstacle.why)
     expect all_files() == before
   })
 }
@@ -689,9 +696,8 @@ test "if any of the three files can't be replaced, nothing changes" with scenari
     write_file("card/notes.txt", "Happy birthday")
     obstacle.put_at("card/{name}")
     before = all_files()
-    outcome = run_command("bar.txt card --save-picture")
-    expect outcome.exit_code == 2 and outcome.stdout == ""
-    expect outcome.stderr.contains("card/{name}") and all_files() == before
+    expect run_command("bar.txt card --save-picture") == in_the_way("card/{name}", obstacle.why)
+    expect all_files() == before
   })
 }
 
@@ -966,5 +972,16 @@ test "a refusal names the picture or the link that's in the way, and says what t
 
     make_link("picture.txt", "card/maze.svg")
     expect run_command("dot.txt card") == in_the_way("card/maze.svg", "it's a link")
+  })
+}
+
+test "a picture in any of the three files is refused in one line, whatever the folder is called"
+    with scenarios {
+  name = each("maze.svg", "reveal.svg", "picture.txt")
+  (folder, shown) = each(("card", "card"), ("for Mum", "for Mum"), ("two\nlines", `two\nlines`))
+  with_tool(() => {
+    write_file("{folder}/{name}", "#\n")
+    expect run_command("'{folder}/{name}' '{folder}' --margin 1 --save-picture")
+      == in_the_way("{shown}/{name}", would_overwrite)
   })
 }
