@@ -57,7 +57,8 @@ None.
 - If she saves picture.txt while a run is replacing the maze, that's kept too, with a line of its own.
   An editor takes no lock, so a save in the instant after the run's last look can't be seen.
 - A file to be saved that's read-only, or is a link, a folder or a pipe, is never replaced, and the
-  run is refused. The folder itself may be a link, and is made if it's missing.
+  run is refused. But root may replace a read-only file.
+- The folder itself may be a link, and is made if it's missing.
 - A full disk isn't a refusal. A run that makes the folder and then finds no room leaves it empty.
 - Once the earlier reveal is gone, every new file is on the disk. So if the folder's own sync finds no
   room after that, the run finishes the card and exits 0, though a power cut might then undo some of it.

@@ -38,6 +38,10 @@ It exits with 1 for a mistake in the picture or a card that's too small for it, 
 option or a file that it can't read or save. There's no limit on size: a picture of 1,000 by 1,000
 takes from 2 to 30 seconds.
 
+If a file that it has to save can't be replaced, nothing changes, and one line tells you why:
+
+    picture-maze: "card/maze.svg" is in the way: it's a link. Move it, or name another folder.
+
 ## Making a card
 
 Name the card's size, and both drawings come out at just that size:

@@ -42,7 +42,25 @@ data Input {
 // A new file that's safely on the disk, but doesn't have its name yet.
 type Draft { name: Str, pending: read PendingFile }
 
-type PictureInTheWay {}
+// A file that can't be replaced, and the reason.
+type InTheWay { file: Text, hindrance: Hindrance }
+
+table Hindrance | why: Str {
+  picture       | "saving there would overwrite the picture"
+  link          | "it's a link"
+  folder        | "it's a folder"
+  special       | "it's a pipe, a socket or a device"
+  unreadable    | "you aren't allowed to read it"
+  protected     | "it's read-only, or you aren't allowed to replace it"
+}
+
+fn InTheWay.new(folder: io.Folder, name: Str, hindrance: Hindrance) -> InTheWay {
+  InTheWay { file: folder.name_of(name), hindrance }
+}
+
+fn InTheWay.message(self) -> Text {
+  "\"{@file}\" is in the way: {@hindrance.why}. Move it, or name another folder."
+}
 
 const puzzle_name = "maze.svg"
 const solved_name = "reveal.svg"
@@ -89,9 +107,17 @@ claim never uses files except [
   PendingFile.commit_unsynced,
 ]
 
+// Reads a file that's to be replaced, or returns none if nothing has that name.
 fn contents_of(folder: io.Folder, name: Str) -> List<u8>? {
-  if folder.stat(name)?.kind != :file { return none }  // Reading a named pipe would wait forever.
-  folder.read(name)
+  file = try folder.stat(name)
+  match file.kind {
+    :file => folder.read(name) catch io.Error { reason: :denied, .. } {
+      fail InTheWay(folder, name, :unreadable)
+    }
+    :link => fail InTheWay(folder, name, :link)
+    :folder => fail InTheWay(folder, name, :folder)
+    else => fail InTheWay(folder, name, :special)
+  }
 }
 
 // A picture that was piped in has no name to compare, so this goes by what the file holds. No
@@ -116,7 +142,7 @@ fn should_save_picture(folder: io.Folder, text: Str, input: Input) -> Bool {
   file = folder.stat(picture_name) else return true
   held = contents_of(folder, picture_name) else return true
   if not input.may_be(file, held) { return true }
-  if held != text.bytes { fail PictureInTheWay {} }
+  if held != text.bytes { fail InTheWay(folder, picture_name, :picture) }
   false
 }
 
@@ -143,7 +169,13 @@ inline fn with_draft<E>(
   file_changes.with_uncommitted_file_in(folder, name, options, pending => {
     write_out(folder, name, pending, contents)
     next(Draft { name, pending })
-  })
+  }) catch io.Error(e) {
+    if e.reason == :denied and e.path == folder.name_of(name) and folder.exists(name) {
+      fail InTheWay(folder, name, :protected)
+    }
+
+    fail e
+  }
 }
 
 // Makes the folder's changes so far outlast a power cut. A handle whose sync has failed never syncs
@@ -223,9 +255,8 @@ fn replace_maze(folder: io.Folder, draft: Draft) {
 fn save_all(path: Path, puzzle: Str, solved: Str, laid_out: Text?, input: Input) {
   folder = io.Folder.open_or_create(path)
   _lock = folder.lock()
-  if holds_picture(folder, puzzle_name) or holds_picture(folder, solved_name) {
-    fail PictureInTheWay {}
-  }
+  if holds_picture(folder, puzzle_name) { fail InTheWay(folder, puzzle_name, :picture) }
+  if holds_picture(folder, solved_name) { fail InTheWay(folder, solved_name, :picture) }
 
   new_picture = if laid_out is some(text) and should_save_picture(folder, text, input) {
     text
@@ -337,7 +368,7 @@ fn main() -> u8 {
     return match e {
       PictureError(mistake) => report(1, mistake.message())
       CardTooSmall(needed) => report(1, needed.message())
-      PictureInTheWay(_) => report(2, "saving there would overwrite the picture")
+      InTheWay(refusal) => report(2, refusal.message())
       io.Error(failure) => report(2, "{failure}")
     }
   }

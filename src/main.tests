@@ -26,6 +26,12 @@ fn refusal(exit_code: u8, message: Str) -> CommandResult {
   CommandResult { exit_code, stderr: "picture-maze: {message}\n" }
 }
 
+fn in_the_way(file: Str, why: Str) -> CommandResult {
+  refusal(2, "\"{file}\" is in the way: {why}. Move it, or name another folder.")
+}
+
+const would_overwrite = "saving there would overwrite the picture"
+
 fn saved_in(folder: Str) -> (Text?, Text?) {
   (read_file("{folder}/maze.svg"), read_file("{folder}/reveal.svg"))
 }
@@ -66,7 +72,7 @@ test "the picture is never overwritten" with scenarios {
   name = each("maze.svg", "reveal.svg")
   with_tool(() => {
     write_file(name, "#")
-    expect run_command("{name} .") == refusal(2, "saving there would overwrite the picture")
+    expect run_command("{name} .") == in_the_way(name, would_overwrite)
     expect read_file(name) == "#"
   })
 }
@@ -76,8 +82,7 @@ test "a picture that's piped in is never overwritten, and nor is the other file"
   with_tool(() => {
     write_file(name, "#.\r\n")
     write_file(other, "<svg/>")
-    expect run_command("- .", input: each("#.\r\n", "#.\n"))
-      == refusal(2, "saving there would overwrite the picture")
+    expect run_command("- .", input: each("#.\r\n", "#.\n")) == in_the_way(name, would_overwrite)
     expect read_file(name) == "#.\r\n" and read_file(other) == "<svg/>"
   })
 }
@@ -591,7 +596,7 @@ test "a picture.txt that she gives isn't overwritten, and nothing else changes" 
     make_link("card/picture.txt", "link.txt")
     before = all_files()
     expect run_command("{source} card --margin 1 --save-picture", input: typed)
-      == refusal(2, "saving there would overwrite the picture")
+      == in_the_way("card/picture.txt", would_overwrite)
     expect all_files() == before
   })
 }
@@ -957,12 +962,6 @@ test "a touch-up that she saves during a run isn't lost" with scenarios {
   })
 }
 
-fn in_the_way(file: Str, why: Str) -> CommandResult {
-  refusal(2, "\"{file}\" is in the way: {why}. Move it, or name another folder.")
-}
-
-const would_overwrite = "saving there would overwrite the picture"
-
 test "a refusal names the picture or the link that's in the way, and says what to do"
     with scenarios {
   with_tool(() => {
@@ -978,7 +977,7 @@ test "a refusal names the picture or the link that's in the way, and says what t
 test "a picture in any of the three files is refused in one line, whatever the folder is called"
     with scenarios {
   name = each("maze.svg", "reveal.svg", "picture.txt")
-  (folder, shown) = each(("card", "card"), ("for Mum", "for Mum"), ("two\nlines", `two\nlines`))
+  (folder, shown) = each(("card", "card"), ("for Mum", "for Mum"), ("two\nlines", `two\x0alines`))
   with_tool(() => {
     write_file("{folder}/{name}", "#\n")
     expect run_command("'{folder}/{name}' '{folder}' --margin 1 --save-picture")

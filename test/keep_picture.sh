@@ -3,6 +3,12 @@
 set -u
 export LC_ALL=C  # for the order of a listing
 
+refusal() {
+  echo "picture-maze: \"card/$1\" is in the way: $2. Move it, or name another folder."
+}
+
+overwrite='saving there would overwrite the picture'
+
 for name in maze.svg reveal.svg; do
   for command in \
     '"$PROGRAM" "card/$name" card' \
@@ -13,7 +19,7 @@ for name in maze.svg reveal.svg; do
     rm -rf card && mkdir card && echo '.#' > "card/$name"
     message=$(eval "$command" 2>&1)
     outcome="$? $message, $(ls card) $(head -c 20 "card/$name")"
-    if [ "$outcome" != "2 picture-maze: saving there would overwrite the picture, $name .#" ]; then
+    if [ "$outcome" != "2 $(refusal "$name" "$overwrite"), $name .#" ]; then
       echo "$command: $outcome"
       exit 1
     fi
@@ -43,7 +49,7 @@ for command in \
   'cat card/picture.txt | save -' \
   'cat card/picture.txt | save /dev/stdin' \
   'save <(cat card/picture.txt)'; do
-  expect_outcome "$command" "2 picture-maze: saving there would overwrite the picture, picture.txt .#"
+  expect_outcome "$command" "2 $(refusal picture.txt "$overwrite"), picture.txt .#"
 done
 
 kept='picture-maze: the earlier picture.txt is kept as "card/picture-1.txt"'
@@ -63,7 +69,18 @@ for command in \
   fi
 done
 
-# Looking for a picture doesn't hang on a named pipe, which can't be replaced either.
-rm -rf card && mkdir card && mkfifo card/maze.svg
-echo '.#' | timeout 20 "$PROGRAM" - card 2> /dev/null
-[ $? = 2 ]
+# Looking for a picture doesn't hang on a named pipe, and the library adds no line about a link.
+expect_obstacle() {
+  rm -rf card && mkdir card && $2 "card/$1"
+  message=$(echo '.#' | timeout 20 "$PROGRAM" - card --save-picture 2>&1)
+  if [ "$? $message, $(ls -A card)" != "2 $(refusal "$1" "$3"), $1" ]; then
+    echo "$2 card/$1: $message"
+    exit 1
+  fi
+}
+
+for name in maze.svg reveal.svg picture.txt; do
+  expect_obstacle "$name" mkfifo "it's a pipe, a socket or a device"
+  expect_obstacle "$name" 'ln -s ../mine.txt' "it's a link"
+  expect_obstacle "$name" mkdir "it's a folder"
+done
