@@ -984,3 +984,11 @@ test "a picture in any of the three files is refused in one line, whatever the f
       == in_the_way("{shown}/{name}", would_overwrite)
   })
 }
+
+test "a folder's name that's too long is refused before anything is made" with scenarios {
+  with_tool(() => {
+    outcome = run_command("- new/{"x".repeat(300)}", input: "##\n")
+    expect outcome.exit_code == 2 and outcome.stdout == "" and not has_folder("new")
+    expect run_command("new again") == refusal(2, "\"new\": no such file or folder")
+  })
+}
