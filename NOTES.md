@@ -1,7 +1,9 @@
 # Notes
 
 ## Open questions about the spec
-None.
+- Rule 10 can't be kept on a drive that refuses names which Linux's own disks take, as FAT refuses
+  `new/a:b`. The folders above the refused one stay, since the program may edit only the folder that she
+  names. Should it be allowed to remove folders outside that? It's taken not to.
 
 ## Rules that must always hold
 1. My maze has exactly one solution. No false passage is a shortcut.
@@ -58,7 +60,8 @@ None.
   An editor takes no lock, so a save in the instant after the run's last look can't be seen.
 - A file to be saved that's read-only, or is a link, a folder or a pipe, is never replaced, and the
   run is refused. But root may replace a read-only file.
-- The folder itself may be a link, and is made if it's missing.
+- The folder itself may be a link, and is made if it's missing. A new one is refused if a name in its
+  path has over 255 bytes, or the whole path over 4,093.
 - A full disk isn't a refusal. A run that makes the folder and then finds no room leaves it empty.
 - Once the earlier reveal is gone, every new file is on the disk. So if the folder's own sync finds no
   room after that, the run finishes the card and exits 0, though a power cut might then undo some of it.

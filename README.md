@@ -166,7 +166,8 @@ is always found is only tested.
   test/measure.py checks those from the files.
 - The saved picture makes the very same maze again, and asking for it changes nothing in the drawings
   or the preview.
-- A wrong option or a card that's too small prints no preview, and makes or changes no folder.
+- A wrong option, a card that's too small or a folder's name that's too long prints no preview, and
+  makes or changes no folder.
 - A crash, a failing disk or a second run never leaves a maze beside another maze's reveal.
 - A file to be saved that's read-only or a link changes nothing in the folder. Nor does a full disk,
   even one that says so only when a file is synced. test/full_disk.py tries every write and sync.

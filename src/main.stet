@@ -67,6 +67,10 @@ const solved_name = "reveal.svg"
 const picture_name = "picture.txt"
 const usual_options = SaveOptions { mode: 0o666, overwrite: :writable }
 
+// In bytes. The system takes a path of 4,095, but an `io.Folder` can't be opened at one that long.
+const longest_name = 255
+const longest_path = 4093
+
 // No file is replaced but picture.txt, and one that's been looked at and found not to be a picture.
 claim before file_changes.with_uncommitted_file_in(_, name, options, _) {
   options.overwrite == :nothing or name == picture_name or holds_picture(_, name) returned false
@@ -106,6 +110,16 @@ claim never uses files except [
   write_out,
   PendingFile.commit_unsynced,
 ]
+
+// The system finds a name too long only once the folders above it are made. Those are outside this
+// program's limits, so it couldn't remove them again.
+fn open_or_create(named: cli.File) -> io.Folder {
+  path = named.setting().exact_bytes()
+  is_too_long = (path.strip_suffix("/") else path).size > longest_path
+    or path.split('/').any(name => name.size > longest_name)
+  if is_too_long and not io.exists(named.path()) { fail io.error(named.path(), :invalid) }
+  io.Folder.open_or_create(named.path())
+}
 
 // Reads a file that's to be replaced, or returns none if nothing has that name.
 fn contents_of(folder: io.Folder, name: Str) -> List<u8>? {
@@ -252,8 +266,8 @@ fn replace_maze(folder: io.Folder, draft: Draft) {
 // Every file is written out before anything changes, so a refusal or a full disk costs nothing.
 // Then the old reveal goes first and the new one comes last, so however a run ends, a reveal that's
 // in the folder belongs to the maze beside it.
-fn save_all(path: Path, puzzle: Str, solved: Str, laid_out: Text?, input: Input) {
-  folder = io.Folder.open_or_create(path)
+fn save_all(named: cli.File, puzzle: Str, solved: Str, laid_out: Text?, input: Input) {
+  folder = open_or_create(named)
   _lock = folder.lock()
   if holds_picture(folder, puzzle_name) { fail InTheWay(folder, puzzle_name, :picture) }
   if holds_picture(folder, solved_name) { fail InTheWay(folder, solved_name, :picture) }
@@ -346,7 +360,7 @@ fn run(options: Options) {
   shown = preview.of(hidden, maze)
   laid_out = if options.save_picture { hidden.text() } else { none }
   save_all(
-    options.folder.path(),
+    options.folder,
     svg.puzzle(maze, layout),
     svg.solved(maze, shown, layout),
     laid_out,
