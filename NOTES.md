@@ -50,6 +50,8 @@
   among stripes or on a chessboard, they're shorter and fork more. In a long, narrow picture they
   may be straight lanes. If none is more than a cell long, the preview gives no rate for them.
 - The reveal shades the route's light cells paler than its dark ones.
+- In a drawing of over 9.9 MB, a path may go on in others, as `walls` does in `walls-2`, and there are
+  long lines of spaces between them. Tools that strip those spaces may stop librsvg from opening it.
 - A picture that's all dark has no false passages.
 - If the folder's maze.svg or reveal.svg can be read as a picture, it may be the one that was piped
   in, so the run is refused and changes neither. It's refused too if one of them can't be read.

@@ -160,7 +160,9 @@ is always found is only tested.
   through the maze.
 - The SVG files have the right walls and shading. test/solve.py solves them from the files alone.
 - The card is fit to print: nothing is cropped, the passages are clear, each door has its arrow, and
-  the shading stands out. test/look.py paints the shapes itself, so no test uses a real viewer.
+  the shading stands out. test/look.py paints the shapes itself.
+- Drawings of over 10 MB open in librsvg, the renderer of many Linux viewers, with all their walls and
+  shading. test/open_large.py and slow/open_large_shading.py have it paint a corner of each.
 - Both drawings state your card's size, have cells of the width that's printed, and have no ink within
   5 mm of the edge. Their maze is the one that you'd get by typing the laid-out picture yourself.
   test/measure.py checks those from the files.

@@ -10,6 +10,12 @@ const pixels_per_cell = 16
 const arrow_in = "M2 0H0.8m0.4 -0.35l-0.4 0.35l0.4 0.35"
 const arrow_out = "M0.8 0H2m-0.4 -0.35l0.4 0.35l-0.4 0.35"
 
+// libxml2, which librsvg uses, gives up once it's holding 10 MB of a file. It's sure to let go of
+// what it has read only in text that's longer than one of its reads, which are of 4,000 bytes. So a
+// large drawing has its paths cut into pieces, with a line of spaces between them.
+const longest_stretch = 9_900_000
+const pause_size = 10_000
+
 // A layout keeps only a maze of its own size in the middle of the card, and off the edges.
 pub spec fn is_laid_out_for(layout: Layout?, maze: Maze) -> Bool {
   pixels = layout?.pixels else return true
@@ -28,9 +34,7 @@ pub fn solved(maze: Maze, preview: Preview, layout: Layout? = none) -> Text {
   proved require is_laid_out_for(layout, maze)
 
   shading: Html = """
-    <path id="dark" fill="#e8506e" d="{shade(preview, :dark)}"/>
-    <path id="borrowed" fill="#f9ccd5" d="{shade(preview, :borrowed)}"/>
-
+    {shading_paths(preview, :dark, "#e8506e")}{shading_paths(preview, :borrowed, "#f9ccd5")}
     """
   page(maze, layout, "Maze, solved", shading)
 }
@@ -38,8 +42,7 @@ pub fn solved(maze: Maze, preview: Preview, layout: Layout? = none) -> Text {
 fn page(maze: Maze, layout: Layout?, title: Str, shading: Html) -> Text {
   ink: Html = """
     {shading}<g fill="none" stroke="#2b2233" stroke-linecap="round" stroke-linejoin="round">
-    <path id="walls" stroke-width="0.18" d="{walls(maze)}"/>
-    {arrow(maze.grid, maze.route.cells[0], maze.route.entrance, arrow_in)}
+    {wall_paths(maze)}{arrow(maze.grid, maze.route.cells[0], maze.route.entrance, arrow_in)}
     {arrow(maze.grid, maze.route.last_cell(), maze.route.exit, arrow_out)}
     </g>
     """
@@ -48,7 +51,55 @@ fn page(maze: Maze, layout: Layout?, title: Str, shading: Html) -> Text {
     none => plain_page(maze.grid, title, ink)
   }
 
-  drawing.xml()
+  with_pauses(drawing.xml(), longest_stretch)
+}
+
+// Puts a pause before each line that would take the text since the last one over the limit.
+fn with_pauses(xml: Str, limit: Int) -> Text {
+  var paused = "", stretch = 0
+  for line in xml.lines() {
+    if stretch + line.size > limit {
+      paused.add("{" ".repeat(pause_size)}\n")
+      stretch = 0
+    }
+
+    paused.add("{line}\n")
+    stretch += line.size + 1
+  }
+
+  paused
+}
+
+// Cuts a path's data between its shapes, and gives each piece an id: walls, walls-2 and so on.
+fn pieces(name: Str, data: Str, limit: Size) -> List<(Text, Str)> {
+  var found = List<(Text, Str)>(), rest = data
+  loop {
+    id = if found.is_empty() { name } else { "{name}-{found.size + 1}" }
+    end = if rest.size <= limit { rest.size } else { start_of_last_shape(rest[..limit + 1]) }
+    found.push((id, rest[..end]))
+    rest = rest[end..]
+    if rest.is_empty() { return found }
+  }
+}
+
+fn start_of_last_shape(data: Str) -> Int {
+  (data[1..].find_last('M') else panic("a shape is longer than a piece")) + 1
+}
+
+fn wall_paths(maze: Maze) -> Html {
+  data = walls(maze)
+  Html.join(pieces("walls", data, longest_stretch).map(((id, piece)) => """
+    <path id="{id}" stroke-width="0.18" d="{piece}"/>
+
+    """))
+}
+
+fn shading_paths(preview: Preview, mark: Mark, color: Str) -> Html {
+  data = shade(preview, mark)
+  Html.join(pieces(mark.name, data, longest_stretch).map(((id, piece)) => """
+    <path id="{id}" fill="{color}" d="{piece}"/>
+
+    """))
 }
 
 fn plain_page(grid: Grid, title: Str, ink: Html) -> Html {

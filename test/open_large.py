@@ -46,12 +46,13 @@ def paint_corner(rsvg, file, size):
     rsvg.cairo_destroy(context)
     rsvg.cairo_surface_destroy(surface)
     rsvg.g_object_unref(handle)
-    return lambda x, y: pixels[int((y - size + CORNER) * CELL) * side + int((x - size + CORNER) * CELL)]
+    first = size - CORNER
+    return lambda x, y: pixels[int((y - first) * CELL) * side + int((x - first) * CELL)]
 
 
-def joined(file, name):
+def joined(paths, name):
     """The data of every path whose id begins with that name."""
-    return "".join(data for id, data in solve.path_data(file).items() if (id or "").startswith(name))
+    return "".join(data for id, data in paths.items() if (id or "").startswith(name))
 
 
 def length(data):
@@ -62,13 +63,14 @@ def check(rsvg, rows):
     outcome = solve.run(rows, 1)
     outcome.check_returncode()
     preview, size = outcome.stdout.split("\n\n")[0], 2 * len(rows)
+    maze, reveal = solve.path_data("card/maze.svg"), solve.path_data("card/reveal.svg")
 
     # No wall or shading is missing. A passage leads to each cell but one, and there are two doors.
-    data = joined("card/maze.svg", "walls")
-    assert data == joined("card/reveal.svg", "walls")
+    data = joined(maze, "walls")
+    assert data == joined(reveal, "walls")
     assert length(data) == 2 * size * (size + 1) - (size * size - 1) - 2
-    assert length(joined("card/reveal.svg", "dark")) == preview.count("#")
-    assert length(joined("card/reveal.svg", "borrowed")) == preview.count("+")
+    assert length(joined(reveal, "dark")) == preview.count("#")
+    assert length(joined(reveal, "borrowed")) == preview.count("+")
 
     marks = preview.split("\n")
     parts = re.finditer(r"M(\d+) (\d+)(h|v)\d+", data)
@@ -95,8 +97,7 @@ def main():
 
     check(rsvg, chessboard(20))
     check(rsvg, chessboard(500))  # Only the whole reveal is over 10 MB.
-    check(rsvg, chessboard(800))  # So is its dark shading alone.
-    check(rsvg, ["#" * 1000] * 1000)  # So are the walls.
+    check(rsvg, ["#" * 1000] * 1000)  # So are the walls alone.
 
 
 if __name__ == "__main__":

@@ -1,0 +1,13 @@
+#!/usr/bin/env python3
+"""Like test/open_large.py, for a reveal whose dark shading alone is over 10 MB.
+
+Run it in an empty folder, with the built program's path in PROGRAM.
+"""
+import ctypes
+import sys
+from pathlib import Path
+
+sys.path.insert(0, str(Path(__file__).resolve().parent.parent / "test"))
+import open_large
+
+open_large.check(ctypes.CDLL("librsvg-2.so.2"), open_large.chessboard(800))
