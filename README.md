@@ -140,8 +140,9 @@ and options is only tested. So is writing the results out, as SVG, as the previe
 - Without `--save-picture`, `picture.txt` isn't made, changed or removed.
 - `picture.txt` is replaced only if what it held when it was last read has been written to a new file
   and synced, or is just what replaces it. Choosing that file's name is only tested.
-- Any other file is checked before it's replaced or removed, and stays if it reads as a picture. The
-  check itself is only tested. A run that fails while keeping `picture.txt` takes its own copy back.
+- No other file is replaced or removed but the two drawings, so a kept file never is. (A run that fails
+  as it makes a copy may take that copy back.) A drawing is checked first, and stays if it reads as a
+  picture. The check itself is only tested.
 - No file is removed or replaced until both new drawings, and any new `picture.txt`, have been written
   out and synced. That they're then put in place in the right order is only tested.
 

@@ -71,15 +71,20 @@ const usual_options = SaveOptions { mode: 0o666, overwrite: :writable }
 const longest_name = 255
 const longest_path = 4093
 
-// No file is replaced but picture.txt, and one that's been looked at and found not to be a picture.
+// No file is replaced but picture.txt, and a drawing that's been found not to be a picture.
 claim before file_changes.with_uncommitted_file_in(_, name, options, _) {
-  options.overwrite == :nothing or name == picture_name or holds_picture(_, name) returned false
+  options.overwrite == :nothing
+    or name == picture_name
+    or ((name == puzzle_name or name == solved_name) and holds_picture(_, name) returned false)
 }
 
-// Nor is one removed, unless this run has just made it.
+// Nor is one removed but such a reveal, and a copy that `keep` has just made and then gives up on.
 claim before io.Folder.remove(_, name, _) {
-  holds_picture(_, name) returned false or last unused_name returned name
+  (name == solved_name and holds_picture(_, name) returned false) or last unused_name returned name
 }
+
+claim never uses io.Folder.remove except [replace_maze, keep]
+claim never uses PendingFile.commit_unsynced except [Draft.put_in_place, keep]
 
 // Whatever picture.txt held at the last look has been kept, or is the very thing that replaces it.
 claim before Draft.put_in_place(draft, _) {
@@ -219,7 +224,9 @@ fn unused_name(folder: io.Folder) -> Text {
 // Saves a copy of picture.txt that's no easier for others to read, and tells her where it is.
 fn keep(folder: io.Folder, held: [u8]) {
   claim if succeeds {
-    write_out(contents: held) returned _ and io.Folder.remove never called
+    write_out(contents: held) returned _
+      and PendingFile.commit_unsynced returned _
+      and io.Folder.remove never called
   }
 
   claim if succeeds {
@@ -258,6 +265,8 @@ fn Draft.put_in_place(self, folder: io.Folder) {
 }
 
 fn replace_maze(folder: io.Folder, draft: Draft) {
+  claim before io.Folder.remove(_, name, _) { name == solved_name }
+
   folder.remove(solved_name, durable: false)
   settle(folder)
   draft.put_in_place(folder)
