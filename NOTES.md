@@ -4,6 +4,9 @@
 - Rule 10 can't be kept on a drive that refuses names which Linux's own disks take, as FAT refuses
   `new/a:b`. The folders above the refused one stay, since the program may edit only the folder that she
   names. Should it be allowed to remove folders outside that? It's taken not to.
+- Rule 7 can't be kept by a disk that takes every new file, and then has no room even to remove or
+  rename one. May that count as a disk that breaks? It's taken to, so the reveal may be lost, though
+  nothing that picture.txt held is.
 
 ## Rules that must always hold
 1. My maze has exactly one solution. No false passage is a shortcut.
@@ -41,7 +44,8 @@
 - Patches that touch only at a corner are separate, and get a bridge.
 - Each bridge is the shortest to a patch that's still apart. Their total may not be the least.
 - The entrance and exit are far apart if a route can be found between them, even at the cost of a
-  few more light cells. A picture with many thin branches may get them side by side.
+  few more light cells. They may be side by side wherever parting them would cost many light cells,
+  even for simple initials.
 - A turn is a step in another direction than the one before. The step off the route into a false
   passage isn't counted.
 - A maze whose turns miss is still saved, with both rates printed. Only the turn rate is matched, so
@@ -59,7 +63,8 @@
   and the run goes ahead. A picture.txt that can't be read can't be kept, so the run is refused.
 - A kept file has picture.txt's permissions, or tighter ones, but its owner can always change it.
 - If she saves picture.txt while a run is replacing the maze, that's kept too, with a line of its own.
-  An editor takes no lock, so a save in the instant after the run's last look can't be seen.
+  If there's no room to keep it, the run stops with no reveal and leaves picture.txt alone. An editor
+  takes no lock, so a save in the instant after the run's last look can't be seen.
 - A file to be saved that's read-only, or is a link, a folder or a pipe, is never replaced, and the
   run is refused. But root may replace a read-only file.
 - The folder itself may be a link, and is made if it's missing. A new one is refused if a name in its

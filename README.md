@@ -172,8 +172,9 @@ is always found is only tested.
 - A wrong option, a card that's too small or a folder's name that's too long prints no preview, and
   makes or changes no folder.
 - A crash, a failing disk or a second run never leaves a maze beside another maze's reveal.
-- A file to be saved that's read-only or a link changes nothing in the folder. Nor does a full disk,
-  even one that says so only when a file is synced. test/full_disk.py tries every write and sync.
+- A file to be saved that's a link, or is read-only and you aren't root, changes nothing in the folder.
+  Nor does a full disk, even one that says so only when a file is synced. test/full_disk.py tries every
+  write and sync.
 - The picture that you give is never overwritten, whether it's named, redirected or piped in, within the
   limit above.
 - After a crash, a power cut or a failing disk, what `picture.txt` held is still there, or is kept whole.
