@@ -992,3 +992,115 @@ test "a folder's name that's too long is refused before anything is made" with s
     expect run_command("new again") == refusal(2, "\"new\": no such file or folder")
   })
 }
+
+test "a picture may have a byte order mark, CR LF, and other symbols for dark and light"
+    with scenarios {
+  printed = """
+    ........
+    ........
+    ..####++
+    ..####++
+    ......##
+    ......##
+    ........
+    ........
+
+    Maze: 8 by 8 cells
+    Dark cells on the route (#): 12
+    Light cells on the route (+): 4
+    Turns on the route: 43% of 14 steps
+    Turns in false passages: 43% of 46 steps
+
+    """
+  with_tool(() => {
+    expect run_command("- card --seed 5", input: "\u{feff}0000\r\n0█*\r\n   x\r\n\r\n")
+      == CommandResult { stdout: printed }
+  })
+}
+
+test "a mistake in the picture is found before it's laid out" with scenarios {
+  with_tool(() => {
+    expect run_command("- card --margin 1", input: "##\n█.o\n")
+      == refusal(1, "line 2, column 3: use # for dark and . for light")
+    expect run_command("- card --card 105x148", input: ". 0\n\n")
+      == refusal(1, "the picture has nothing dark in it")
+  })
+}
+
+test "a picture in the reveal is left as it was, even if she gave another" with scenarios {
+  with_tool(() => {
+    write_file("card/reveal.svg", "X X\n")
+    before = all_files()
+    expect run_command("- card", input: "##\n") == in_the_way("card/reveal.svg", would_overwrite)
+    expect all_files() == before
+  })
+}
+
+test "a picture that fits no card is told its true size" with scenarios {
+  with_tool(() => {
+    expect run_command("- card --card 1000x1000 --min-cell 20 --margin 100", input: "#\n#\n")
+      == refusal(1, "the picture needs a card of at least 8130x8170 mm")
+  })
+}
+
+test "a row of dots needs the strict style" with scenarios {
+  printed = """
+    ##++++++##++++++##++++++##++++++##++++++##++++++##++++++##++++++##++++++##
+    ##......##......##......##......##......##......##......##......##......##
+
+    Maze: 74 by 2 cells
+    Dark cells on the route (#): 40
+    Light cells on the route (+): 54
+    Turns on the route: 41% of 92 steps
+    Turns in false passages: 42% of 31 steps
+
+    """
+  with_tool(() => {
+    expect run_command("- card --seed 5", input: "{"#...".repeat(9)}#\n")
+      == CommandResult { stdout: printed }
+  })
+}
+
+const strip = """
+  ............................................................
+  ....................#......................................#
+
+  """
+
+test "a strip needs the exact style with one seed" with scenarios {
+  printed = """
+    ........................................................................................................................
+    ........................................................................................................................
+    ........................................##............................................................................##
+    ........................................##++++++++++++++++++++++++++++++++++++++++++++++++++++++++++++++++++++++++++++##
+
+    Maze: 120 by 4 cells
+    Dark cells on the route (#): 8
+    Light cells on the route (+): 76
+    Turns on the route: 7% of 82 steps
+    Turns in false passages: 7% of 314 steps
+
+    """
+  with_tool(() => {
+    expect run_command("- card --seed 9", input: strip) == CommandResult { stdout: printed }
+  })
+}
+
+test "a strip needs lanes with another seed" with scenarios {
+  printed = """
+    ........................................................................................................................
+    ........................................................................................................................
+    ........................................##++++++......................................................................##
+    ........................................##++++++++++++++++++++++++++++++++++++++++++++++++++++++++++++++++++++++++++++##
+
+    Maze: 120 by 4 cells
+    Dark cells on the route (#): 8
+    Light cells on the route (+): 82
+    Turns on the route: 8% of 88 steps
+    Turns in false passages: 7% of 386 steps
+
+    """
+  with_tool(() => {
+    expect run_command("- card --seed 18", input: strip) == CommandResult { stdout: printed }
+  })
+}
