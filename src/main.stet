@@ -62,8 +62,8 @@ fn InTheWay.message(self) -> Text {
   "\"{@file}\" is in the way: {@hindrance.why}. Move it, or name another folder."
 }
 
-const puzzle_name = "maze.svg"
-const solved_name = "reveal.svg"
+const maze_name = "maze.svg"
+const reveal_name = "reveal.svg"
 const picture_name = "picture.txt"
 const usual_options = SaveOptions { mode: 0o666, overwrite: :writable }
 
@@ -75,29 +75,31 @@ const longest_path = 4093
 claim before file_changes.with_uncommitted_file_in(_, name, options, _) {
   options.overwrite == :nothing
     or name == picture_name
-    or ((name == puzzle_name or name == solved_name) and holds_picture(_, name) returned false)
+    or ((name == maze_name or name == reveal_name) and holds_picture(_, name) returned false)
 }
 
-// Nor is one removed but such a reveal, and a copy that `keep` has just made and then gives up on.
+// Nor is one removed but such a reveal, and a copy that `save_copy` has just made and then gives up
+// on.
 claim before io.Folder.remove(_, name, _) {
-  (name == solved_name and holds_picture(_, name) returned false) or last unused_name returned name
+  (name == reveal_name and holds_picture(_, name) returned false) or last unused_name returned name
 }
 
-claim never uses io.Folder.remove except [replace_maze, keep]
-claim never uses PendingFile.commit_unsynced except [Draft.put_in_place, keep]
+claim never uses io.Folder.remove except [replace_maze, save_copy]
+claim never uses PendingFile.commit_unsynced except [Draft.put_in_place, save_copy]
 
 // Whatever picture.txt held at the last look has been kept, or is the very thing that replaces it.
 claim before Draft.put_in_place(draft, _) {
   draft.name != picture_name
-    or last contents_of(_, picture_name) returned none
-    or (last contents_of(_, picture_name) returned some(held)
-      and (keep(_, held) returned _ or write_out(name: picture_name, contents: held) returned _))
+    or last read_or_refuse(_, picture_name) returned none
+    or (last read_or_refuse(_, picture_name) returned some(held)
+      and (save_copy(_, held) returned _
+        or write_out(name: picture_name, contents: held) returned _))
 }
 
 // Nothing changes until the disk has taken both new drawings, and any new picture.
 spec fn is_all_written() -> Bool {
-  write_out(name: puzzle_name) returned _
-    and write_out(name: solved_name) returned _
+  write_out(name: maze_name) returned _
+    and write_out(name: reveal_name) returned _
     and (not should_save_picture returned true or write_out(name: picture_name) returned _)
 }
 
@@ -126,8 +128,9 @@ fn open_or_create(named: cli.File) -> io.Folder {
   io.Folder.open_or_create(named.path())
 }
 
-// Reads a file that's to be replaced, or returns none if nothing has that name.
-fn contents_of(folder: io.Folder, name: Str) -> List<u8>? {
+// Reads a file that's to be replaced, or returns none if nothing has that name. Anything but an
+// ordinary file that she may read is in the way.
+fn read_or_refuse(folder: io.Folder, name: Str) -> List<u8>? {
   file = try folder.stat(name)
   match file.kind {
     :file => folder.read(name) catch io.Error { reason: :denied, .. } {
@@ -142,7 +145,7 @@ fn contents_of(folder: io.Folder, name: Str) -> List<u8>? {
 // A picture that was piped in has no name to compare, so this goes by what the file holds. No
 // drawing can be read as a picture.
 fn holds_picture(folder: io.Folder, name: Str) -> Bool {
-  contents = contents_of(folder, name) else return false
+  contents = read_or_refuse(folder, name) else return false
   _ = picture.parse(contents) catch _ { return false }
   true
 }
@@ -159,7 +162,7 @@ fn Input.may_be(self, file: io.Stat, contents: [u8]) -> Bool {
 // already.
 fn should_save_picture(folder: io.Folder, text: Str, input: Input) -> Bool {
   file = folder.stat(picture_name) else return true
-  held = contents_of(folder, picture_name) else return true
+  held = read_or_refuse(folder, picture_name) else return true
   if not input.may_be(file, held) { return true }
   if held != text.bytes { fail InTheWay(folder, picture_name, :picture) }
   false
@@ -222,7 +225,7 @@ fn unused_name(folder: io.Folder) -> Text {
 }
 
 // Saves a copy of picture.txt that's no easier for others to read, and tells her where it is.
-fn keep(folder: io.Folder, held: [u8]) {
+fn save_copy(folder: io.Folder, held: [u8]) {
   claim if succeeds {
     write_out(contents: held) returned _
       and PendingFile.commit_unsynced returned _
@@ -245,11 +248,10 @@ fn keep(folder: io.Folder, held: [u8]) {
   say("the earlier {picture_name} is kept as \"{folder.name_of(name)}\"")
 }
 
-// Keeps what picture.txt holds, unless it's the bytes that are safe already. Returns what's safe
-// now.
-fn keep_picture(folder: io.Folder, safe: [u8]) -> List<u8> {
-  held = contents_of(folder, picture_name) else return safe
-  if held != safe { keep(folder, held) }
+// Keeps what picture.txt holds, unless it's just the bytes that need no copy. Returns what it held.
+fn keep_picture_unless(folder: io.Folder, needs_no_copy: [u8]) -> List<u8>? {
+  held = try read_or_refuse(folder, picture_name)
+  if held != needs_no_copy { save_copy(folder, held) }
   held
 }
 
@@ -265,9 +267,9 @@ fn Draft.put_in_place(self, folder: io.Folder) {
 }
 
 fn replace_maze(folder: io.Folder, draft: Draft) {
-  claim before io.Folder.remove(_, name, _) { name == solved_name }
+  claim before io.Folder.remove(_, name, _) { name == reveal_name }
 
-  folder.remove(solved_name, durable: false)
+  folder.remove(reveal_name, durable: false)
   settle(folder)
   draft.put_in_place(folder)
 }
@@ -275,30 +277,32 @@ fn replace_maze(folder: io.Folder, draft: Draft) {
 // Every file is written out before anything changes, so a refusal or a full disk costs nothing.
 // Then the old reveal goes first and the new one comes last, so however a run ends, a reveal that's
 // in the folder belongs to the maze beside it.
-fn save_all(named: cli.File, puzzle: Str, solved: Str, laid_out: Text?, input: Input) {
+fn save_all(named: cli.File, maze_svg: Str, reveal_svg: Str, picture_text: Text?, input: Input) {
   folder = open_or_create(named)
   _lock = folder.lock()
-  if holds_picture(folder, puzzle_name) { fail InTheWay(folder, puzzle_name, :picture) }
-  if holds_picture(folder, solved_name) { fail InTheWay(folder, solved_name, :picture) }
+  if holds_picture(folder, maze_name) { fail InTheWay(folder, maze_name, :picture) }
+  if holds_picture(folder, reveal_name) { fail InTheWay(folder, reveal_name, :picture) }
 
-  new_picture = if laid_out is some(text) and should_save_picture(folder, text, input) {
+  new_picture = if picture_text is some(text) and should_save_picture(folder, text, input) {
     text
   } else {
     none
   }
 
-  with_draft(folder, solved_name, solved, solved_draft => {
-    with_draft(folder, puzzle_name, puzzle, puzzle_draft => {
-      text = new_picture else return replace_maze(folder, puzzle_draft)
+  with_draft(folder, reveal_name, reveal_svg, reveal_draft => {
+    with_draft(folder, maze_name, maze_svg, maze_draft => {
+      text = new_picture else return replace_maze(folder, maze_draft)
       with_draft(folder, picture_name, text, picture_draft => {
-        safe = keep_picture(folder, text)
-        replace_maze(folder, puzzle_draft)
-        _ = keep_picture(folder, safe)  // Her editor takes no lock, and may have saved meanwhile.
+        held = keep_picture_unless(folder, text)
+        replace_maze(folder, maze_draft)
+
+        // Her editor takes no lock, and may have saved meanwhile.
+        _ = keep_picture_unless(folder, held else text.bytes)
         picture_draft.put_in_place(folder)
       })
     })
 
-    solved_draft.put_in_place(folder)
+    reveal_draft.put_in_place(folder)
   })
 }
 
@@ -356,9 +360,9 @@ fn run(options: Options) {
 
   // If she does, it's the picture that the maze was made from.
   claim design.make.calls.size <= 1
-  claim before save_all(_, _, _, laid_out, _) {
+  claim before save_all(_, _, _, picture_text, _) {
     any design.make(made_from, _) returned _ {
-      if options.save_picture { laid_out == made_from.text() }
+      if options.save_picture { picture_text == made_from.text() }
     }
   }
 
@@ -367,12 +371,12 @@ fn run(options: Options) {
   (hidden, layout) = lay_out(typed, options)
   maze = design.make(hidden, options.seed)
   shown = preview.of(hidden, maze)
-  laid_out = if options.save_picture { hidden.text() } else { none }
+  picture_text = if options.save_picture { hidden.text() } else { none }
   save_all(
     options.folder,
-    svg.puzzle(maze, layout),
-    svg.solved(maze, shown, layout),
-    laid_out,
+    svg.draw_maze(maze, layout),
+    svg.draw_reveal(maze, shown, layout),
+    picture_text,
     input,
   )
   io.write_stdout(shown.text(layout))

@@ -39,7 +39,7 @@ fn saved_in(folder: Str) -> (Text?, Text?) {
 fn drawings_of(text: Str, seed: Int) -> (Text?, Text?) {
   hidden = picture.parse(text)
   made = design.make(hidden, seed)
-  (svg.puzzle(made), svg.solved(made, preview.of(hidden, made)))
+  (svg.draw_maze(made), svg.draw_reveal(made, preview.of(hidden, made)))
 }
 
 test "it prints the preview, and saves both drawings in a new folder" with scenarios {
@@ -131,15 +131,16 @@ test "a full disk doesn't cost the earlier card its reveal" with scenarios {
 fn all_files() -> Map<Text, List<u8>> { main_host().edit_disk(disk => copy disk.files) }
 
 test "with any amount of room, a run saves both drawings or changes nothing" with scenarios {
-  (puzzle, solved) = drawings_of("###", 1)
-  needed = "{puzzle else ""}{solved else ""}".size
+  (maze_svg, reveal_svg) = drawings_of("###", 1)
+  needed = "{maze_svg else ""}{reveal_svg else ""}".size
   room = needed * each(0..=8) / 8
   with_tool(() => {
     expect run_command("dot.txt card").exit_code == 0
     before = all_files()
     main_host().edit_disk(disk => { disk.free_bytes = room })
     if room == needed {
-      expect run_command("bar.txt card").exit_code == 0 and saved_in("card") == (puzzle, solved)
+      expect run_command("bar.txt card").exit_code == 0
+        and saved_in("card") == (maze_svg, reveal_svg)
     } else {
       expect run_command("bar.txt card").exit_code == 2 and all_files() == before
     }
@@ -677,16 +678,17 @@ test "her picture.txt is left alone if it's already what would be saved" with sc
 }
 
 test "with any amount of room, a run saves all its files or changes nothing" with scenarios {
-  (puzzle, solved) = drawings_of("###", 1)
-  needed = "{puzzle else ""}{solved else ""}###\n.#\n".size
-  room = each(0, (solved else "").size + 3, needed - 7, needed - 4, needed - 3, needed - 1, needed)
+  (maze_svg, reveal_svg) = drawings_of("###", 1)
+  needed = "{maze_svg else ""}{reveal_svg else ""}###\n.#\n".size
+  room =
+    each(0, (reveal_svg else "").size + 3, needed - 7, needed - 4, needed - 3, needed - 1, needed)
   with_tool(() => {
     expect run_command("dot.txt card --save-picture").exit_code == 0
     before = all_files()
     main_host().edit_disk(disk => { disk.free_bytes = room })
     outcome = run_command("bar.txt card --save-picture")
     if room == needed {
-      expect outcome.exit_code == 0 and saved_in("card") == (puzzle, solved)
+      expect outcome.exit_code == 0 and saved_in("card") == (maze_svg, reveal_svg)
       expect read_file("card/picture.txt") == "###\n" and read_file("card/picture-1.txt") == ".#\n"
     } else {
       expect outcome.exit_code == 2 and all_files() == before
@@ -956,7 +958,7 @@ test "a touch-up that she saves during a run isn't lost" with scenarios {
     )
 
     if operation == 100 { expect drawings_then is none }  // So no operation was left out.
-    if drawings_then is some((puzzle, _)) and puzzle == drawings_of(".#", 1).0 {
+    if drawings_then is some((maze_svg, _)) and maze_svg == drawings_of(".#", 1).0 {
       expect all_files().any((_, bytes) => bytes == "#.#\n".bytes)
     }
   })

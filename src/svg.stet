@@ -23,14 +23,14 @@ pub spec fn is_laid_out_for(layout: Layout?, maze: Maze) -> Bool {
 }
 
 // Walls are drawn in reading order, so not even the file's text follows the route.
-pub fn puzzle(maze: Maze, layout: Layout? = none) -> Text {
+pub fn draw_maze(maze: Maze, layout: Layout? = none) -> Text {
   proved require is_laid_out_for(layout, maze)
 
   page(maze, layout, "Maze", "")
 }
 
 // Borrowed light cells are paler, so that the picture stands out from its bridges.
-pub fn solved(maze: Maze, preview: Preview, layout: Layout? = none) -> Text {
+pub fn draw_reveal(maze: Maze, preview: Preview, layout: Layout? = none) -> Text {
   proved require is_laid_out_for(layout, maze)
 
   shading: Html = """

@@ -17,7 +17,7 @@ fn strokes(drawing: Str, id: Str) -> List<(Int, Int, Bool, Int)> {
 test "the drawing has a wall wherever there's no passage or door" (noise: Noise) {
   made = design.make(noise.picture(), noise.seed)
   var drawn = Set<(Int, Int, Bool)>()
-  for (x, y, is_level, length) in strokes(puzzle(made), "walls") {
+  for (x, y, is_level, length) in strokes(draw_maze(made), "walls") {
     for i in 0..length {
       drawn.add(if is_level { (x + i, y, true) } else { (x, y + i, false) })
     }
@@ -43,7 +43,7 @@ test "the drawing has a wall wherever there's no passage or door" (noise: Noise)
 test "the reveal is the same maze with just the route shaded" (noise: Noise) {
   hidden = noise.picture()
   made = design.make(hidden, noise.seed)
-  drawing = solved(made, preview.of(hidden, made))
+  drawing = draw_reveal(made, preview.of(hidden, made))
   var shaded = List<Int>()
   for id in ["dark", "borrowed"] {
     for (x, y, _, length) in strokes(drawing, id) {
@@ -53,11 +53,11 @@ test "the reveal is the same maze with just the route shaded" (noise: Noise) {
       }
     }
 
-    expect not puzzle(made).contains(id)
+    expect not draw_maze(made).contains(id)
   }
 
   expect shaded.sorted() == made.route.cells.sorted()
-  expect strokes(drawing, "walls") == strokes(puzzle(made), "walls")
+  expect strokes(drawing, "walls") == strokes(draw_maze(made), "walls")
 }
 
 // test/look.py judges how any card looks. This pins one whole card, and which door is the entrance.
@@ -86,8 +86,8 @@ test "a small card is drawn in full" {
     </g>
     </svg>
     """
-  expect puzzle(made) == "{top}\n<title>Maze</title>\n{paper}\n{lines}\n"
-  expect solved(made, preview.of(hidden, made))
+  expect draw_maze(made) == "{top}\n<title>Maze</title>\n{paper}\n{lines}\n"
+  expect draw_reveal(made, preview.of(hidden, made))
     == "{top}\n<title>Maze, solved</title>\n{paper}\n{shading}\n{lines}\n"
 }
 
@@ -97,8 +97,8 @@ test "on a card, the same shapes are scaled to the cell and moved to the middle"
   made = design.make(hidden, 1)
   shown = preview.of(hidden, made)
   (plain, on_card, title) = each(
-    (puzzle(made), puzzle(made, layout), "Maze"),
-    (solved(made, shown), solved(made, shown, layout), "Maze, solved"),
+    (draw_maze(made), draw_maze(made, layout), "Maze"),
+    (draw_reveal(made, shown), draw_reveal(made, shown, layout), "Maze, solved"),
   )
 
   shapes = plain.lines()[4..].join("\n").trim_suffix("\n</svg>")
@@ -130,7 +130,7 @@ test "a path that fits is one piece, even if it's empty, and each piece has an i
 }
 
 test "pauses leave no long stretch, and change nothing else" (noise: Noise) {
-  (drawing, limit) = (puzzle(design.make(noise.picture(), noise.seed)), each(100, 300, 1000))
+  (drawing, limit) = (draw_maze(design.make(noise.picture(), noise.seed)), each(100, 300, 1000))
   stretches = with_pauses(drawing, limit).split_text("{" ".repeat(pause_size)}\n").list()
   expect stretches.join("") == drawing
   expect stretches.all(stretch => stretch.size <= limit + 1 or stretch.lines().size == 1)
