@@ -40,7 +40,7 @@ data Input {
 }
 
 // A new file that's safely on the disk, but doesn't have its name yet.
-type Draft { name: Str, pending: read PendingFile }
+type Draft { name: Str, contents: [u8], pending: read PendingFile }
 
 // A file that can't be replaced, and the reason.
 type InTheWay { file: Text, hindrance: Hindrance }
@@ -84,7 +84,7 @@ claim before io.Folder.remove(_, name, _) {
   (name == reveal_name and holds_picture(_, name) returned false) or last unused_name returned name
 }
 
-claim never uses io.Folder.remove except [replace_maze, save_copy]
+claim never uses io.Folder.remove except [remove_reveal, save_copy]
 claim never uses PendingFile.commit_unsynced except [Draft.put_in_place, save_copy]
 
 // Whatever picture.txt held at the last look has been kept, or is the very thing that replaces it.
@@ -190,7 +190,7 @@ inline fn with_draft<E>(
 ) {
   file_changes.with_uncommitted_file_in(folder, name, options, pending => {
     write_out(folder, name, pending, contents)
-    next(Draft { name, pending })
+    next(Draft { name, contents, pending })
   }) catch io.Error(e) {
     if e.reason == :denied and e.path == folder.name_of(name) and folder.exists(name) {
       fail InTheWay(folder, name, :protected)
@@ -266,17 +266,7 @@ fn Draft.put_in_place(self, folder: io.Folder) {
   settle(folder)
 }
 
-fn replace_maze(folder: io.Folder, draft: Draft) {
-  claim before io.Folder.remove(_, name, _) { name == reveal_name }
-
-  folder.remove(reveal_name, durable: false)
-  settle(folder)
-  draft.put_in_place(folder)
-}
-
-// Every file is written out before anything changes, so a refusal or a full disk costs nothing.
-// Then the old reveal goes first and the new one comes last, so however a run ends, a reveal that's
-// in the folder belongs to the maze beside it.
+// Checks first and then writes every file out, so a refusal or a full disk costs nothing.
 fn save_all(named: cli.File, maze_svg: Str, reveal_svg: Str, picture_text: Text?, input: Input) {
   folder = open_or_create(named)
   _lock = folder.lock()
@@ -289,21 +279,55 @@ fn save_all(named: cli.File, maze_svg: Str, reveal_svg: Str, picture_text: Text?
     none
   }
 
-  with_draft(folder, reveal_name, reveal_svg, reveal_draft => {
-    with_draft(folder, maze_name, maze_svg, maze_draft => {
-      text = new_picture else return replace_maze(folder, maze_draft)
-      with_draft(folder, picture_name, text, picture_draft => {
-        held = keep_picture_unless(folder, text)
-        replace_maze(folder, maze_draft)
+  with_drafts(folder, maze_svg, reveal_svg, new_picture, drafts => swap_in(folder, drafts))
+}
 
-        // Her editor takes no lock, and may have saved meanwhile.
-        _ = keep_picture_unless(folder, held else text.bytes)
-        picture_draft.put_in_place(folder)
+data Drafts { new_maze: Draft, new_reveal: Draft, new_picture: Draft? }
+
+// A draft lasts only as long as its closure, so the three have to be nested.
+inline fn with_drafts<E>(
+  folder: io.Folder,
+  maze_svg: Str,
+  reveal_svg: Str,
+  picture_text: Text?,
+  next: fn(Drafts) fails E | io.Error,
+) {
+  with_draft(folder, reveal_name, reveal_svg, new_reveal => {
+    with_draft(folder, maze_name, maze_svg, new_maze => match picture_text {
+      none => next(Drafts { new_maze, new_reveal, new_picture: none })
+      some(text) => with_draft(folder, picture_name, text, new_picture => {
+        next(Drafts { new_maze, new_reveal, new_picture })
       })
     })
-
-    reveal_draft.put_in_place(folder)
   })
+}
+
+// The old reveal goes first and the new one comes last, so however a run ends, a reveal that's in
+// the folder belongs to the maze beside it. picture.txt is kept before either, since its copy needs
+// room.
+fn swap_in(folder: io.Folder, drafts: Drafts) {
+  held = if drafts.new_picture is some(draft) {
+    keep_picture_unless(folder, draft.contents)
+  } else {
+    none
+  }
+
+  remove_reveal(folder)
+  drafts.new_maze.put_in_place(folder)
+  if drafts.new_picture is some(draft) {
+    // Her editor takes no lock, and may have saved meanwhile.
+    _ = keep_picture_unless(folder, held else draft.contents)
+    draft.put_in_place(folder)
+  }
+
+  drafts.new_reveal.put_in_place(folder)
+}
+
+fn remove_reveal(folder: io.Folder) {
+  claim before io.Folder.remove(_, name, _) { name == reveal_name }
+
+  folder.remove(reveal_name, durable: false)
+  settle(folder)
 }
 
 // Returns the picture to hide in the maze, and how the maze lies on the card, if there's one.
