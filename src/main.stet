@@ -3,10 +3,11 @@ import cli
 import file_changes { PendingFile, SaveOptions }
 import file_details
 import io
-import system { Disk }
-import unix { FileControl }
+import system
 import ./card { Card, CardTooSmall, Layout, MinCell }
 import ./design
+import ./drafts { Draft, settle, sync_names, with_draft }
+import ./obstacles { InTheWay, holds_picture, read_or_refuse }
 import ./picture { Margin, Picture, PictureError }
 import ./preview
 import ./svg
@@ -39,33 +40,9 @@ data Input {
   redirected: io.Stat?,  // the file that's standard input, as after `< heart.txt`
 }
 
-// A new file that's safely on the disk, but doesn't have its name yet.
-type Draft { name: Str, contents: [u8], pending: read PendingFile }
-
-// A file that can't be replaced, and the reason.
-type InTheWay { file: Text, hindrance: Hindrance }
-
-table Hindrance | why: Str {
-  picture       | "saving there would overwrite the picture"
-  link          | "it's a link"
-  folder        | "it's a folder"
-  special       | "it's a pipe, a socket or a device"
-  unreadable    | "you aren't allowed to read it"
-  protected     | "it's read-only, or you aren't allowed to replace it"
-}
-
-fn InTheWay.new(folder: io.Folder, name: Str, hindrance: Hindrance) -> InTheWay {
-  InTheWay { file: folder.name_of(name), hindrance }
-}
-
-fn InTheWay.message(self) -> Text {
-  "\"{@file}\" is in the way: {@hindrance.why}. Move it, or name another folder."
-}
-
 const maze_name = "maze.svg"
 const reveal_name = "reveal.svg"
 const picture_name = "picture.txt"
-const usual_options = SaveOptions { mode: 0o666, overwrite: :writable }
 
 // In bytes. The system takes a path of 4,095, but an `io.Folder` can't be opened at one that long.
 const longest_name = 255
@@ -93,14 +70,14 @@ claim before Draft.put_in_place(draft, _) {
     or last read_or_refuse(_, picture_name) returned none
     or (last read_or_refuse(_, picture_name) returned some(held)
       and (save_copy(_, held) returned _
-        or write_out(name: picture_name, contents: held) returned _))
+        or drafts.write_out(name: picture_name, contents: held) returned _))
 }
 
 // Nothing changes until the disk has taken both new drawings, and any new picture.
 spec fn is_all_written() -> Bool {
-  write_out(name: maze_name) returned _
-    and write_out(name: reveal_name) returned _
-    and (not should_save_picture returned true or write_out(name: picture_name) returned _)
+  drafts.write_out(name: maze_name) returned _
+    and drafts.write_out(name: reveal_name) returned _
+    and (not should_save_picture returned true or drafts.write_out(name: picture_name) returned _)
 }
 
 claim before io.Folder.remove(_, _, _) { is_all_written() }
@@ -114,7 +91,7 @@ claim never uses files except [
   io.Folder.remove,
   sync_names,
   file_changes.with_uncommitted_file_in,
-  write_out,
+  drafts.write_out,
   PendingFile.commit_unsynced,
 ]
 
@@ -126,28 +103,6 @@ fn open_or_create(named: cli.File) -> io.Folder {
     or path.split('/').any(name => name.size > longest_name)
   if is_too_long and not io.exists(named.path()) { fail io.error(named.path(), :invalid) }
   io.Folder.open_or_create(named.path())
-}
-
-// Reads a file that's to be replaced, or returns none if nothing has that name. Anything but an
-// ordinary file that she may read is in the way.
-fn read_or_refuse(folder: io.Folder, name: Str) -> List<u8>? {
-  file = try folder.stat(name)
-  match file.kind {
-    :file => folder.read(name) catch io.Error { reason: :denied, .. } {
-      fail InTheWay(folder, name, :unreadable)
-    }
-    :link => fail InTheWay(folder, name, :link)
-    :folder => fail InTheWay(folder, name, :folder)
-    else => fail InTheWay(folder, name, :special)
-  }
-}
-
-// A picture that was piped in has no name to compare, so this goes by what the file holds. No
-// drawing can be read as a picture.
-fn holds_picture(folder: io.Folder, name: Str) -> Bool {
-  contents = read_or_refuse(folder, name) else return false
-  _ = picture.parse(contents) catch _ { return false }
-  true
 }
 
 // Whether a file may be the one that the input came from. A pipe doesn't say, so then this goes by
@@ -168,54 +123,6 @@ fn should_save_picture(folder: io.Folder, text: Str, input: Input) -> Bool {
   false
 }
 
-// A network drive may accept a write, and say that it's full only at the sync. That has to be a
-// whole sync, which covers the file's permissions too.
-fn write_out(folder: io.Folder, name: Str, draft: PendingFile, contents: [u8]) {
-  claim if succeeds { Disk.write_at(data: contents) returned :done }
-  claim if succeeds {
-    after Disk.write_at returned _ { Disk.sync returned :done }
-  }
-
-  if Disk.write_at(draft.file, 0, contents) is :failed(reason) { fail folder.error(name, reason) }
-  if Disk.sync(draft.file, whole: true) is :failed(reason) { fail folder.error(name, reason) }
-}
-
-// The draft is dropped unless `next` puts it in place.
-inline fn with_draft<E>(
-  folder: io.Folder,
-  name: Str,
-  contents: [u8],
-  options: SaveOptions = usual_options,
-  next: fn(Draft) fails E | io.Error,
-) {
-  file_changes.with_uncommitted_file_in(folder, name, options, pending => {
-    write_out(folder, name, pending, contents)
-    next(Draft { name, contents, pending })
-  }) catch io.Error(e) {
-    if e.reason == :denied and e.path == folder.name_of(name) and folder.exists(name) {
-      fail InTheWay(folder, name, :protected)
-    }
-
-    fail e
-  }
-}
-
-// Makes the folder's changes so far outlast a power cut. A handle whose sync has failed never syncs
-// again, and complains as it's dropped, so each sync opens and closes one of its own.
-fn sync_names(folder: io.Folder) {
-  claim if succeeds { io.Folder.sync returned _ }
-
-  reopened = match FileControl.reopen(folder.handle) {
-    :ok(handle) => file_details.folder_of(io.File.of(handle, folder.name))
-    :failed(reason) => fail folder.error("", reason)
-  }
-
-  reopened.sync() catch e {
-    _ = Disk.close(reopened.handle)
-    fail e
-  }
-}
-
 fn unused_name(folder: io.Folder) -> Text {
   claim if succeeds { result != picture_name }
 
@@ -227,7 +134,7 @@ fn unused_name(folder: io.Folder) -> Text {
 // Saves a copy of picture.txt that's no easier for others to read, and tells her where it is.
 fn save_copy(folder: io.Folder, held: [u8]) {
   claim if succeeds {
-    write_out(contents: held) returned _
+    drafts.write_out(contents: held) returned _
       and PendingFile.commit_unsynced returned _
       and io.Folder.remove never called
   }
@@ -255,17 +162,6 @@ fn keep_picture_unless(folder: io.Folder, needs_no_copy: [u8]) -> List<u8>? {
   held
 }
 
-// Makes the last change outlast a power cut. By now the earlier reveal is gone and the new files
-// need no more room, so a full disk is no reason to leave her with half a card.
-fn settle(folder: io.Folder) {
-  sync_names(folder) catch io.Error { reason: :full, .. } {}
-}
-
-fn Draft.put_in_place(self, folder: io.Folder) {
-  @pending.commit_unsynced()
-  settle(folder)
-}
-
 // Checks first and then writes every file out, so a refusal or a full disk costs nothing.
 fn save_all(named: cli.File, maze_svg: Str, reveal_svg: Str, picture_text: Text?, input: Input) {
   folder = open_or_create(named)
@@ -279,7 +175,7 @@ fn save_all(named: cli.File, maze_svg: Str, reveal_svg: Str, picture_text: Text?
     none
   }
 
-  with_drafts(folder, maze_svg, reveal_svg, new_picture, drafts => swap_in(folder, drafts))
+  with_drafts(folder, maze_svg, reveal_svg, new_picture, written => swap_in(folder, written))
 }
 
 data Drafts { new_maze: Draft, new_reveal: Draft, new_picture: Draft? }
@@ -305,22 +201,22 @@ inline fn with_drafts<E>(
 // The old reveal goes first and the new one comes last, so however a run ends, a reveal that's in
 // the folder belongs to the maze beside it. picture.txt is kept before either, since its copy needs
 // room.
-fn swap_in(folder: io.Folder, drafts: Drafts) {
-  held = if drafts.new_picture is some(draft) {
+fn swap_in(folder: io.Folder, written: Drafts) {
+  held = if written.new_picture is some(draft) {
     keep_picture_unless(folder, draft.contents)
   } else {
     none
   }
 
   remove_reveal(folder)
-  drafts.new_maze.put_in_place(folder)
-  if drafts.new_picture is some(draft) {
+  written.new_maze.put_in_place(folder)
+  if written.new_picture is some(draft) {
     // Her editor takes no lock, and may have saved meanwhile.
     _ = keep_picture_unless(folder, held else draft.contents)
     draft.put_in_place(folder)
   }
 
-  drafts.new_reveal.put_in_place(folder)
+  written.new_reveal.put_in_place(folder)
 }
 
 fn remove_reveal(folder: io.Folder) {
