@@ -1,14 +1,15 @@
 // picture-maze PICTURE FOLDER [--seed N] [--card WxH [--min-cell MM]] [--margin N] [--save-picture]
 import cli
-import file_changes { PendingFile, SaveOptions }
-import file_details
+import file_changes { PendingFile }
 import io
-import system
 import ./card { Card, CardTooSmall, Layout, MinCell }
 import ./design
 import ./drafts { Draft, settle, sync_names, with_draft }
+import ./input { Input }
+import ./messages { report }
 import ./obstacles { InTheWay, holds_picture, read_or_refuse }
 import ./picture { Margin, Picture, PictureError }
+import ./picture_file { keep_picture_unless, picture_name, should_save_picture }
 import ./preview
 import ./svg
 
@@ -33,16 +34,8 @@ Options is cli.Cli {
   save_picture as "--save-picture"
 }
 
-// The picture as she gave it.
-data Input {
-  contents: List<u8>,
-  path: Path?,           // the file that she named
-  redirected: io.Stat?,  // the file that's standard input, as after `< heart.txt`
-}
-
 const maze_name = "maze.svg"
 const reveal_name = "reveal.svg"
-const picture_name = "picture.txt"
 
 // In bytes. The system takes a path of 4,095, but an `io.Folder` can't be opened at one that long.
 const longest_name = 255
@@ -58,18 +51,19 @@ claim before file_changes.with_uncommitted_file_in(_, name, options, _) {
 // Nor is one removed but such a reveal, and a copy that `save_copy` has just made and then gives up
 // on.
 claim before io.Folder.remove(_, name, _) {
-  (name == reveal_name and holds_picture(_, name) returned false) or last unused_name returned name
+  (name == reveal_name and holds_picture(_, name) returned false)
+    or last picture_file.unused_name returned name
 }
 
-claim never uses io.Folder.remove except [remove_reveal, save_copy]
-claim never uses PendingFile.commit_unsynced except [Draft.put_in_place, save_copy]
+claim never uses io.Folder.remove except [remove_reveal, picture_file.save_copy]
+claim never uses PendingFile.commit_unsynced except [Draft.put_in_place, picture_file.save_copy]
 
 // Whatever picture.txt held at the last look has been kept, or is the very thing that replaces it.
 claim before Draft.put_in_place(draft, _) {
   draft.name != picture_name
     or last read_or_refuse(_, picture_name) returned none
     or (last read_or_refuse(_, picture_name) returned some(held)
-      and (save_copy(_, held) returned _
+      and (picture_file.save_copy(_, held) returned _
         or drafts.write_out(name: picture_name, contents: held) returned _))
 }
 
@@ -103,63 +97,6 @@ fn open_or_create(named: cli.File) -> io.Folder {
     or path.split('/').any(name => name.size > longest_name)
   if is_too_long and not io.exists(named.path()) { fail io.error(named.path(), :invalid) }
   io.Folder.open_or_create(named.path())
-}
-
-// Whether a file may be the one that the input came from. A pipe doesn't say, so then this goes by
-// what the file holds.
-fn Input.may_be(self, file: io.Stat, contents: [u8]) -> Bool {
-  source = if @path is some(path) { io.stat(path) } else { @redirected }
-  if source is some(known) and known.kind == :file { return known.is_same_file(file) }
-  contents == @contents
-}
-
-// A picture.txt that she gave is never replaced, so the run fails unless it holds that text
-// already.
-fn should_save_picture(folder: io.Folder, text: Str, input: Input) -> Bool {
-  file = folder.stat(picture_name) else return true
-  held = read_or_refuse(folder, picture_name) else return true
-  if not input.may_be(file, held) { return true }
-  if held != text.bytes { fail InTheWay(folder, picture_name, :picture) }
-  false
-}
-
-fn unused_name(folder: io.Folder) -> Text {
-  claim if succeeds { result != picture_name }
-
-  var number = 1
-  while folder.exists("picture-{number}.txt") { number += 1 }
-  "picture-{number}.txt"
-}
-
-// Saves a copy of picture.txt that's no easier for others to read, and tells her where it is.
-fn save_copy(folder: io.Folder, held: [u8]) {
-  claim if succeeds {
-    drafts.write_out(contents: held) returned _
-      and PendingFile.commit_unsynced returned _
-      and io.Folder.remove never called
-  }
-
-  claim if succeeds {
-    after PendingFile.commit_unsynced returned _ { sync_names returned _ }
-  }
-
-  name = unused_name(folder)
-  mode = (file_details.metadata_in(folder, picture_name)?.mode else 0) & 0o666 | 0o600
-  options = SaveOptions { mode, overwrite: :nothing }
-  with_draft(folder, name, held, options, draft => draft.pending.commit_unsynced())
-  sync_names(folder) catch e {
-    folder.remove(name, durable: false)  // The run stops here, so picture.txt still has it all.
-    fail e
-  }
-
-  say("the earlier {picture_name} is kept as \"{folder.name_of(name)}\"")
-}
-
-// Keeps what picture.txt holds, unless it's just the bytes that need no copy. Returns what it held.
-fn keep_picture_unless(folder: io.Folder, needs_no_copy: [u8]) -> List<u8>? {
-  held = try read_or_refuse(folder, picture_name)
-  if held != needs_no_copy { save_copy(folder, held) }
-  held
 }
 
 // Checks first and then writes every file out, so a refusal or a full disk costs nothing.
@@ -261,15 +198,6 @@ fn lay_out(typed: Picture, options: Options) -> (Picture, Layout?) {
   (trimmed.centered_in(layout.pixels, layout.scale), layout)
 }
 
-fn read_input(options: Options) -> Input {
-  path = options.picture.path()
-  if options.save_picture and path is none and io.open_stdin() is some(file) {
-    return Input { contents: file.read_all(), path, redirected: file.stat() }
-  }
-
-  Input { contents: io.reader_or_stdin(path).read_all(), path, redirected: none }
-}
-
 fn run(options: Options) {
   // Unless she asks for it, picture.txt isn't made, changed or removed.
   claim before file_changes.with_uncommitted_file_in(_, name, _, _) {
@@ -286,7 +214,7 @@ fn run(options: Options) {
     }
   }
 
-  input = read_input(options)
+  input = Input.read_from(options.picture.path(), needs_source: options.save_picture)
   typed = picture.parse(input.contents)
   (hidden, layout) = lay_out(typed, options)
   maze = design.make(hidden, options.seed)
@@ -300,13 +228,6 @@ fn run(options: Options) {
     input,
   )
   io.write_stdout(shown.text(layout))
-}
-
-fn say(message: Str) { Log.line("picture-maze: {system.unquoted_line(message)}") }
-
-fn report(exit_code: u8, message: Str) -> u8 {
-  say(message)
-  exit_code
 }
 
 fn main() -> u8 {
