@@ -2,12 +2,13 @@
 import cli
 import file_changes
 import io
-import ./card { Card, CardTooSmall, Layout, MinCell }
+import ./card { Card, CardTooSmall, MinCell }
 import ./design
+import ./framing
 import ./input { Input }
 import ./messages { report }
 import ./obstacles { InTheWay }
-import ./picture { Margin, Picture, PictureError }
+import ./picture { Margin, PictureError }
 import ./picture_file { picture_name }
 import ./preview
 import ./saving
@@ -37,42 +38,12 @@ Options is cli.Cli {
 // Only `save_all` changes files, so its claims cover the whole program.
 claim never uses files except [files.read, saving.save_all]
 
-// Returns the picture to hide in the maze, and how the maze lies on the card, if there's one.
-fn lay_out(typed: Picture, options: Options) -> (Picture, Layout?) {
-  claim if succeeds { (result.1 is none) == (options.card is none) }
-  claim if options.card is none and options.margin is none { succeeds and result.0 == typed }
-
-  // A margin alone is exactly that wide.
-  claim if options.card is none and options.margin is some(margin) {
-    succeeds
-      and result.0.shows(typed.trimmed(), 1)
-      and result.0.pixels.width == typed.trimmed().pixels.width + 2 * margin
-      and result.0.pixels.height == typed.trimmed().pixels.height + 2 * margin
-  }
-
-  // A card is the one that she asked for, and has her whole picture with at least her margin.
-  claim if succeeds and result.1 is some(layout) {
-    spare_width = layout.pixels.width - layout.scale * typed.trimmed().pixels.width
-    spare_height = layout.pixels.height - layout.scale * typed.trimmed().pixels.height
-    layout.card == options.card
-      and layout.cell >= (options.min_cell?.width else 2)
-      and result.0.pixels == layout.pixels
-      and result.0.shows(typed.trimmed(), layout.scale)
-      and min(spare_width, spare_height) / 2 >= (options.margin else 2)
-  }
-
-  size = options.card else {
-    margin = options.margin else return (typed, none)
-    return (typed.trimmed().with_margin(margin), none)
-  }
-
-  trimmed = typed.trimmed()
-  min_cell = options.min_cell else card.default_min_cell
-  layout = Layout.new(size, trimmed.pixels, options.margin else card.default_margin, min_cell.width)
-  (trimmed.centered_in(layout.pixels, layout.scale), layout)
-}
-
 fn run(options: Options) {
+  // The picture is laid out with the card, the narrowest cell and the margin that she asked for.
+  claim before framing.lay_out(_, size, min_cell, margin) {
+    size == options.card and min_cell == options.min_cell and margin == options.margin
+  }
+
   // Unless she asks for it, picture.txt isn't made or changed.
   claim before file_changes.with_uncommitted_file_in(_, name, _, _) {
     options.save_picture or name != picture_name
@@ -88,7 +59,7 @@ fn run(options: Options) {
 
   input = Input.read_from(options.picture.path(), needs_source: options.save_picture)
   typed = picture.parse(input.contents)
-  (hidden, layout) = lay_out(typed, options)
+  (hidden, layout) = framing.lay_out(typed, options.card, options.min_cell, options.margin)
   maze = design.make(hidden, options.seed)
   shown = preview.of(hidden, maze)
   picture_text = if options.save_picture { hidden.text() } else { none }
