@@ -1,10 +1,13 @@
 // These tests run the real main on a simulated machine.
-import file_details
 import server/scenarios {
   CommandResult, check_concurrent, main_host, read_file, read_file_bytes, run_command, write_file,
 }
 import sim
 import ./samples
+import ./tool {
+  Obstacle, all_files, change_file, drawings_of, has_folder, in_the_way, kept_note, mode_of,
+  refusal, saved_in, with_tool, would_overwrite,
+}
 
 const dot_preview = """
   ..##
@@ -17,30 +20,6 @@ const dot_preview = """
   Turns in false passages: 100% of 3 steps
 
   """
-
-fn with_tool(scene: fn()) {
-  scenarios.run(main, autostart: false, files: [("dot.txt", ".#\n"), ("bar.txt", "###\n")], scene)
-}
-
-fn refusal(exit_code: u8, message: Str) -> CommandResult {
-  CommandResult { exit_code, stderr: "picture-maze: {message}\n" }
-}
-
-fn in_the_way(file: Str, why: Str) -> CommandResult {
-  refusal(2, "\"{file}\" is in the way: {why}. Move it, or name another folder.")
-}
-
-const would_overwrite = "saving there would overwrite the picture"
-
-fn saved_in(folder: Str) -> (Text?, Text?) {
-  (read_file("{folder}/maze.svg"), read_file("{folder}/reveal.svg"))
-}
-
-fn drawings_of(text: Str, seed: Int) -> (Text?, Text?) {
-  hidden = picture.parse(text)
-  made = design.make(hidden, seed)
-  (svg.draw_maze(made), svg.draw_reveal(made, preview.of(hidden, made)))
-}
 
 test "it prints the preview, and saves both drawings in a new folder" with scenarios {
   with_tool(() => {
@@ -95,16 +74,10 @@ test "earlier drawings are replaced" with scenarios {
   })
 }
 
-fn make_link(target: Path, at: Path) {
-  main_host().edit_disk(disk => {
-    with Fs, Disk, FileInfo, FileControl = edit disk { file_details.make_symlink(target, at) }
-  })
-}
-
 test "the maze isn't shaded if its name is a link to the reveal" with scenarios {
   with_tool(() => {
     write_file("card/reveal.svg", "<svg/>")
-    make_link("reveal.svg", "card/maze.svg")
+    change_file("card/maze.svg", :make_link("reveal.svg"))
     expect run_command("dot.txt card").exit_code == 2
     expect read_file("card/maze.svg") != drawings_of(".#", 1).1
   })
@@ -113,7 +86,7 @@ test "the maze isn't shaded if its name is a link to the reveal" with scenarios 
 test "a link doesn't put the maze beside another card's reveal" with scenarios {
   with_tool(() => {
     expect run_command("dot.txt card/kept").exit_code == 0
-    make_link("kept/maze.svg", "card/maze.svg")
+    change_file("card/maze.svg", :make_link("kept/maze.svg"))
     expect run_command("bar.txt card").exit_code == 2
     expect saved_in("card/kept") == drawings_of(".#", 1)
   })
@@ -127,8 +100,6 @@ test "a full disk doesn't cost the earlier card its reveal" with scenarios {
     expect saved_in("card") == drawings_of(".#", 1)
   })
 }
-
-fn all_files() -> Map<Text, List<u8>> { main_host().edit_disk(disk => copy disk.files) }
 
 test "with any amount of room, a run saves both drawings or changes nothing" with scenarios {
   (maze_svg, reveal_svg) = drawings_of("###", 1)
@@ -147,31 +118,6 @@ test "with any amount of room, a run saves both drawings or changes nothing" wit
   })
 }
 
-table Obstacle | why: Str {
-  read_only    | "it's read-only, or you aren't allowed to replace it"
-  unreadable   | "you aren't allowed to read it"
-  folder       | "it's a folder"
-  pipe         | "it's a pipe, a socket or a device"
-  link         | "it's a link"
-  broken_link  | "it's a link"
-}
-
-fn Obstacle.put_at(self, file: Path) {
-  main_host().edit_disk(disk => {
-    if self is not :read_only | :unreadable { _ = disk.files.swap_remove("{file}") }
-    with Fs, Disk, FileInfo, FileControl = edit disk {
-      match self {
-        :read_only => file_details.chmod(file, 0o444)
-        :unreadable => file_details.chmod(file, 0o200)
-        :folder => { Fs.folders["{file}"] = true }
-        :pipe => file_details.make_pipe(file, 0o644)
-        :link => file_details.make_symlink("notes.txt", file)
-        :broken_link => file_details.make_symlink("missing.txt", file)
-      }
-    }
-  })
-}
-
 test "if either drawing can't be replaced, nothing changes" with scenarios {
   (name, obstacle) = (each("maze.svg", "reveal.svg"), each(Obstacle.all))
   with_tool(() => {
@@ -184,20 +130,11 @@ test "if either drawing can't be replaced, nothing changes" with scenarios {
   })
 }
 
-fn mode_of(file: Path) -> Int? {
-  main_host().edit_disk(disk => {
-    with Fs, Disk, FileInfo, FileControl = edit disk { file_details.metadata(file, false)?.mode }
-  })
-}
-
 test "a new drawing has the usual permissions, and a replaced one keeps its own" with scenarios {
   file: Path = "card/{each("maze.svg", "reveal.svg")}"
   with_tool(() => {
     expect run_command("dot.txt card").exit_code == 0 and mode_of(file) == 0o644
-    main_host().edit_disk(disk => {
-      with Fs, Disk, FileInfo, FileControl = edit disk { file_details.chmod(file, 0o600) }
-    })
-
+    change_file(file, :set_mode(0o600))
     expect run_command("bar.txt card").exit_code == 0 and mode_of(file) == 0o600
   })
 }
@@ -242,8 +179,6 @@ test "a margin replaces the light that was typed around the picture" with scenar
     expect saved_in("card") == drawings_of("#", 1)
   })
 }
-
-fn has_folder(name: Str) -> Bool { main_host().edit_disk(disk => disk.folders.has(name)) }
 
 fn expect_wrong_option(options: Str, name: Str) {
   outcome = run_command("dot.txt card {options}")
@@ -594,7 +529,7 @@ test "a picture.txt that she gives isn't overwritten, and nothing else changes" 
   with_tool(() => {
     expect run_command("dot.txt card").exit_code == 0
     write_file("card/picture.txt", typed)
-    make_link("card/picture.txt", "link.txt")
+    change_file("link.txt", :make_link("card/picture.txt"))
     before = all_files()
     expect run_command("{source} card --margin 1 --save-picture", input: typed)
       == in_the_way("card/picture.txt", would_overwrite)
@@ -727,10 +662,6 @@ test "two runs that save their pictures in one folder take turns" with scenarios
   with_tool(() => check_concurrent("dot.txt card --save-picture", "bar.txt card --save-picture"))
 }
 
-fn kept_note(name: Str) -> Text {
-  "picture-maze: the earlier picture.txt is kept as \"card/{name}\"\n"
-}
-
 test "her touch-ups survive a repeat of the command" with scenarios {
   command = "- card --card 210x297 --save-picture"
   with_tool(() => {
@@ -836,12 +767,7 @@ test "a kept picture is as private as it was" with scenarios {
   mode = each(0o600, 0o640, 0o644)
   with_tool(() => {
     write_file("card/picture.txt", "#\n")
-    main_host().edit_disk(disk => {
-      with Fs, Disk, FileInfo, FileControl = edit disk {
-        file_details.chmod("card/picture.txt", mode)
-      }
-    })
-
+    change_file("card/picture.txt", :set_mode(mode))
     expect run_command("bar.txt card --save-picture").exit_code == 0
     expect mode_of("card/picture.txt") == mode and mode_of("card/picture-1.txt") == mode
   })
@@ -971,7 +897,7 @@ test "a refusal names the picture or the link that's in the way, and says what t
     expect run_command("card/picture.txt card --margin 2 --save-picture")
       == in_the_way("card/picture.txt", would_overwrite)
 
-    make_link("picture.txt", "card/maze.svg")
+    change_file("card/maze.svg", :make_link("picture.txt"))
     expect run_command("dot.txt card") == in_the_way("card/maze.svg", "it's a link")
   })
 }
