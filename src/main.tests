@@ -5,7 +5,7 @@ import server/scenarios {
 import sim
 import ./samples
 import ./tool {
-  Obstacle, all_files, change_file, drawings_of, has_folder, in_the_way, kept_note, mode_of,
+  Obstacle, Way, all_files, change_file, drawings_of, has_folder, in_the_way, kept_note, mode_of,
   refusal, saved_in, with_tool, would_overwrite,
 }
 
@@ -101,31 +101,48 @@ test "a full disk doesn't cost the earlier card its reveal" with scenarios {
   })
 }
 
-test "with any amount of room, a run saves both drawings or changes nothing" with scenarios {
-  (maze_svg, reveal_svg) = drawings_of("###", 1)
-  needed = "{maze_svg else ""}{reveal_svg else ""}".size
-  room = needed * each(0..=8) / 8
+test "with any amount of room, a run saves all its files or changes nothing" with scenarios {
+  way = each(Way.all)
+  (some(maze_svg), some(reveal_svg)) = drawings_of("###", 1) else panic("both are drawn")
+
+  // In the order that they're written. The last is the copy of the earlier picture.
+  var new_files: List<(Text, Text)> = [("reveal.svg", reveal_svg), ("maze.svg", maze_svg)]
+  if way is :with_picture {
+    new_files += [("picture.txt", "###\n"), ("picture-1.txt", ".#\n")]
+  }
+
+  // The room runs out at each eighth of the whole, and within a few bytes of each file's end.
+  var needed = 0, rooms = List<Int>()
+  for (_, contents) in new_files {
+    needed += contents.size
+    for room in needed - 3..=needed + 3 { rooms.push(room) }
+  }
+
+  for eighths in 0..8 { rooms.push(needed * eighths / 8) }
+  room = each(rooms)
   with_tool(() => {
-    expect run_command("dot.txt card").exit_code == 0
+    expect run_command("dot.txt card {way.option}").exit_code == 0
     before = all_files()
     main_host().edit_disk(disk => { disk.free_bytes = room })
-    if room == needed {
-      expect run_command("bar.txt card").exit_code == 0
-        and saved_in("card") == (maze_svg, reveal_svg)
+    outcome = run_command("bar.txt card {way.option}")
+    if room >= needed {
+      expect outcome.exit_code == 0
+      expect new_files.all(((name, contents)) => read_file("card/{name}") == contents)
     } else {
-      expect run_command("bar.txt card").exit_code == 2 and all_files() == before
+      expect outcome.exit_code == 2 and all_files() == before
     }
   })
 }
 
-test "if either drawing can't be replaced, nothing changes" with scenarios {
-  (name, obstacle) = (each("maze.svg", "reveal.svg"), each(Obstacle.all))
+test "if any file to be saved can't be replaced, nothing changes" with scenarios {
+  (way, obstacle) = (each(Way.all), each(Obstacle.all))
+  name = each(way.saved_names())
   with_tool(() => {
-    expect run_command("dot.txt card").exit_code == 0
+    expect run_command("dot.txt card {way.option}").exit_code == 0
     write_file("card/notes.txt", "Happy birthday")
     obstacle.put_at("card/{name}")
     before = all_files()
-    expect run_command("bar.txt card") == in_the_way("card/{name}", obstacle.why)
+    expect run_command("bar.txt card {way.option}") == in_the_way("card/{name}", obstacle.why)
     expect all_files() == before
   })
 }
@@ -139,18 +156,27 @@ test "a new drawing has the usual permissions, and a replaced one keeps its own"
   })
 }
 
-test "whatever fails, a reveal belongs to the maze beside it" with scenarios {
+test "whatever fails, a reveal belongs to the maze and any picture beside it" with scenarios {
+  way = each(Way.all)
   with_tool(() => {
-    expect run_command("dot.txt card").exit_code == 0
-    simulate(() => { _ = run_command("bar.txt card") })
+    expect run_command("dot.txt card {way.option}").exit_code == 0
+    simulate(() => { _ = run_command("bar.txt card {way.option}") })
 
     (before, after) = (drawings_of(".#", 1), drawings_of("###", 1))
-    expect [before, (before.0, none), (after.0, none), after].has(saved_in("card"))
+    drawings = saved_in("card")
+    expect [before, (before.0, none), (after.0, none), after].has(drawings)
+
+    // picture.txt is whole, and changes after the maze and before the reveal.
+    if way is :with_picture {
+      saved = read_file("card/picture.txt")
+      expect (saved == ".#\n" and drawings != after) or (saved == "###\n" and drawings.0 == after.0)
+    }
   })
 }
 
 test "two runs into one folder take turns" with scenarios {
-  with_tool(() => check_concurrent("dot.txt card", "bar.txt card"))
+  option = each(Way.all).option
+  with_tool(() => check_concurrent("dot.txt card {option}", "bar.txt card {option}"))
 }
 
 test "a margin replaces the light that was typed around the picture" with scenarios {
@@ -537,22 +563,23 @@ test "a picture.txt that she gives isn't overwritten, and nothing else changes" 
   })
 }
 
-test "an earlier run's picture is replaced, but not by a refusal or without asking" with scenarios {
-  printed = """
-    .......+..
-    .......+..
-    ++##++##..
-    ..##..##..
-    ..........
-    ..........
+const two_dots_preview = """
+  .......+..
+  .......+..
+  ++##++##..
+  ..##..##..
+  ..........
+  ..........
 
-    Maze: 10 by 6 cells
-    Dark cells on the route (#): 8
-    Light cells on the route (+): 6
-    Turns on the route: 58% of 12 steps
-    Turns in false passages: 58% of 43 steps
+  Maze: 10 by 6 cells
+  Dark cells on the route (#): 8
+  Light cells on the route (+): 6
+  Turns on the route: 58% of 12 steps
+  Turns in false passages: 58% of 43 steps
 
-    """
+  """
+
+test "picture.txt is kept and replaced, but not by a refusal or without asking" with scenarios {
   all_dark = """
     ####
     ####
@@ -568,7 +595,7 @@ test "an earlier run's picture is replaced, but not by a refusal or without aski
   with_tool(() => {
     expect run_command("- card --card 58x66 --seed 2 --save-picture", input: steps).exit_code == 0
     expect run_command("- card --save-picture --margin 1", input: "X X\n")
-      == CommandResult { stdout: printed, stderr: kept_note("picture-1.txt") }
+      == CommandResult { stdout: two_dots_preview, stderr: kept_note("picture-1.txt") }
     expect run_command("- card", input: "##\n") == CommandResult { stdout: all_dark }
 
     before = all_files()
@@ -576,11 +603,11 @@ test "an earlier run's picture is replaced, but not by a refusal or without aski
       == refusal(1, "the picture needs a card of at least 46x46 mm")
     expect all_files() == before
     expect read_file("card/picture.txt") == ".....\n.#.#.\n.....\n"
-    expect run_command("card/picture.txt again") == CommandResult { stdout: printed }
+    expect run_command("card/picture.txt again") == CommandResult { stdout: two_dots_preview }
   })
 }
 
-test "an earlier run's copy of her picture is replaced, if it can be told apart" with scenarios {
+test "a copy of her picture in picture.txt is replaced, if it can be told apart" with scenarios {
   source = each("dot.txt", "-")
   with_tool(() => {
     expect run_command("{source} card --save-picture", input: " X\n").exit_code == 0
@@ -612,56 +639,6 @@ test "her picture.txt is left alone if it's already what would be saved" with sc
   })
 }
 
-test "with any amount of room, a run saves all its files or changes nothing" with scenarios {
-  (maze_svg, reveal_svg) = drawings_of("###", 1)
-  needed = "{maze_svg else ""}{reveal_svg else ""}###\n.#\n".size
-  room =
-    each(0, (reveal_svg else "").size + 3, needed - 7, needed - 4, needed - 3, needed - 1, needed)
-  with_tool(() => {
-    expect run_command("dot.txt card --save-picture").exit_code == 0
-    before = all_files()
-    main_host().edit_disk(disk => { disk.free_bytes = room })
-    outcome = run_command("bar.txt card --save-picture")
-    if room == needed {
-      expect outcome.exit_code == 0 and saved_in("card") == (maze_svg, reveal_svg)
-      expect read_file("card/picture.txt") == "###\n" and read_file("card/picture-1.txt") == ".#\n"
-    } else {
-      expect outcome.exit_code == 2 and all_files() == before
-    }
-  })
-}
-
-test "if any of the three files can't be replaced, nothing changes" with scenarios {
-  (name, obstacle) = (each("maze.svg", "reveal.svg", "picture.txt"), each(Obstacle.all))
-  with_tool(() => {
-    expect run_command("dot.txt card --save-picture").exit_code == 0
-    write_file("card/notes.txt", "Happy birthday")
-    obstacle.put_at("card/{name}")
-    before = all_files()
-    expect run_command("bar.txt card --save-picture") == in_the_way("card/{name}", obstacle.why)
-    expect all_files() == before
-  })
-}
-
-test "whatever fails, picture.txt is whole, and is new if the reveal is" with scenarios {
-  with_tool(() => {
-    expect run_command("dot.txt card --save-picture").exit_code == 0
-    simulate(() => { _ = run_command("bar.txt card --save-picture") })
-
-    (before, after) = (drawings_of(".#", 1), drawings_of("###", 1))
-    drawings = saved_in("card")
-    if read_file("card/picture.txt") == ".#\n" {
-      expect [before, (before.0, none), (after.0, none)].has(drawings)
-    } else {
-      expect read_file("card/picture.txt") == "###\n" and [after, (after.0, none)].has(drawings)
-    }
-  })
-}
-
-test "two runs that save their pictures in one folder take turns" with scenarios {
-  with_tool(() => check_concurrent("dot.txt card --save-picture", "bar.txt card --save-picture"))
-}
-
 test "her touch-ups survive a repeat of the command" with scenarios {
   command = "- card --card 210x297 --save-picture"
   with_tool(() => {
@@ -676,21 +653,6 @@ test "her touch-ups survive a repeat of the command" with scenarios {
 }
 
 test "a kept picture can be given back, and isn't kept again for nothing" with scenarios {
-  two_dots = """
-    .......+..
-    .......+..
-    ++##++##..
-    ..##..##..
-    ..........
-    ..........
-
-    Maze: 10 by 6 cells
-    Dark cells on the route (#): 8
-    Light cells on the route (+): 6
-    Turns on the route: 58% of 12 steps
-    Turns in false passages: 58% of 43 steps
-
-    """
   three_dots = """
     .......+..
     .......+..
@@ -711,7 +673,7 @@ test "a kept picture can be given back, and isn't kept again for nothing" with s
   with_tool(() => {
     write_file("card/picture.txt", "#.#\n.#.\n")
     expect run_command("- card --margin 1 --save-picture", input: "X X\n")
-      == CommandResult { stdout: two_dots, stderr: kept_note("picture-1.txt") }
+      == CommandResult { stdout: two_dots_preview, stderr: kept_note("picture-1.txt") }
     expect run_command("card/picture-1.txt card --margin 1 --save-picture")
       == CommandResult { stdout: three_dots, stderr: kept_note("picture-2.txt") }
 

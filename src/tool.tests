@@ -16,6 +16,19 @@ pub fn with_tool(scene: fn()) {
   )
 }
 
+// The rules about saving hold with and without the picture, so their tests try both ways.
+pub table Way   | option: Str {
+  drawings_only | ""
+  with_picture  | "--save-picture"
+}
+
+pub fn Way.saved_names(self) -> List<Text> {
+  match self {
+    :drawings_only => ["maze.svg", "reveal.svg"]
+    :with_picture => ["maze.svg", "reveal.svg", "picture.txt"]
+  }
+}
+
 pub fn refusal(exit_code: u8, message: Str) -> CommandResult {
   CommandResult { exit_code, stderr: "picture-maze: {message}\n" }
 }
