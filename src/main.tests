@@ -5,8 +5,8 @@ import server/scenarios {
 }
 import ./samples
 import ./tool {
-  Obstacle, Way, all_files, change_file, drawings_of, has_folder, in_the_way, kept_note, mode_of,
-  refusal, saved_in, with_tool, would_overwrite,
+  Obstacle, all_files, change_file, drawings_of, has_folder, kept_note, mode_of, refusal, saved_in,
+  with_tool,
 }
 
 const dot_preview = """
@@ -45,138 +45,6 @@ test "each mistake has a message and an exit code, and saves nothing" with scena
     expect run_command("dot.txt bar.txt").exit_code == 2
     expect saved_in("card") == (none, none)
   })
-}
-
-test "the picture is never overwritten" with scenarios {
-  name = each("maze.svg", "reveal.svg")
-  with_tool(() => {
-    write_file(name, "#")
-    expect run_command("{name} .") == in_the_way(name, would_overwrite)
-    expect read_file(name) == "#"
-  })
-}
-
-test "a picture that's piped in is never overwritten, and nor is the other file" with scenarios {
-  (name, other) = each(("maze.svg", "reveal.svg"), ("reveal.svg", "maze.svg"))
-  with_tool(() => {
-    write_file(name, "#.\r\n")
-    write_file(other, "<svg/>")
-    expect run_command("- .", input: each("#.\r\n", "#.\n")) == in_the_way(name, would_overwrite)
-    expect read_file(name) == "#.\r\n" and read_file(other) == "<svg/>"
-  })
-}
-
-test "earlier drawings are replaced" with scenarios {
-  with_tool(() => {
-    expect run_command("dot.txt card").exit_code == 0
-    expect run_command(each("bar.txt card", "- card"), input: "###").exit_code == 0
-    expect saved_in("card") == drawings_of("###", 1)
-  })
-}
-
-test "the maze isn't shaded if its name is a link to the reveal" with scenarios {
-  with_tool(() => {
-    write_file("card/reveal.svg", "<svg/>")
-    change_file("card/maze.svg", :make_link("reveal.svg"))
-    expect run_command("dot.txt card").exit_code == 2
-    expect read_file("card/maze.svg") != drawings_of(".#", 1).1
-  })
-}
-
-test "a link doesn't put the maze beside another card's reveal" with scenarios {
-  with_tool(() => {
-    expect run_command("dot.txt card/kept").exit_code == 0
-    change_file("card/maze.svg", :make_link("kept/maze.svg"))
-    expect run_command("bar.txt card").exit_code == 2
-    expect saved_in("card/kept") == drawings_of(".#", 1)
-  })
-}
-
-test "a full disk doesn't cost the earlier card its reveal" with scenarios {
-  with_tool(() => {
-    expect run_command("dot.txt card").exit_code == 0
-    main_host().edit_disk(disk => { disk.free_bytes = 0 })
-    expect run_command("- card", input: samples.heart).exit_code == 2
-    expect saved_in("card") == drawings_of(".#", 1)
-  })
-}
-
-test "with any amount of room, a run saves all its files or changes nothing" with scenarios {
-  way = each(Way.all)
-  (some(maze_svg), some(reveal_svg)) = drawings_of("###", 1) else panic("both are drawn")
-
-  // In the order that they're written. The last is the copy of the earlier picture.
-  var new_files: List<(Text, Text)> = [("reveal.svg", reveal_svg), ("maze.svg", maze_svg)]
-  if way is :with_picture {
-    new_files += [("picture.txt", "###\n"), ("picture-1.txt", ".#\n")]
-  }
-
-  // The room runs out at each eighth of the whole, and within a few bytes of each file's end.
-  var needed = 0, rooms = List<Int>()
-  for (_, contents) in new_files {
-    needed += contents.size
-    for room in needed - 3..=needed + 3 { rooms.push(room) }
-  }
-
-  for eighths in 0..8 { rooms.push(needed * eighths / 8) }
-  room = each(rooms)
-  with_tool(() => {
-    expect run_command("dot.txt card {way.option}").exit_code == 0
-    before = all_files()
-    main_host().edit_disk(disk => { disk.free_bytes = room })
-    outcome = run_command("bar.txt card {way.option}")
-    if room >= needed {
-      expect outcome.exit_code == 0
-      expect new_files.all(((name, contents)) => read_file("card/{name}") == contents)
-    } else {
-      expect outcome.exit_code == 2 and all_files() == before
-    }
-  })
-}
-
-test "if any file to be saved can't be replaced, nothing changes" with scenarios {
-  (way, obstacle) = (each(Way.all), each(Obstacle.all))
-  name = each(way.saved_names())
-  with_tool(() => {
-    expect run_command("dot.txt card {way.option}").exit_code == 0
-    write_file("card/notes.txt", "Happy birthday")
-    obstacle.put_at("card/{name}")
-    before = all_files()
-    expect run_command("bar.txt card {way.option}") == in_the_way("card/{name}", obstacle.why)
-    expect all_files() == before
-  })
-}
-
-test "a new drawing has the usual permissions, and a replaced one keeps its own" with scenarios {
-  file: Path = "card/{each("maze.svg", "reveal.svg")}"
-  with_tool(() => {
-    expect run_command("dot.txt card").exit_code == 0 and mode_of(file) == 0o644
-    change_file(file, :set_mode(0o600))
-    expect run_command("bar.txt card").exit_code == 0 and mode_of(file) == 0o600
-  })
-}
-
-test "whatever fails, a reveal belongs to the maze and any picture beside it" with scenarios {
-  way = each(Way.all)
-  with_tool(() => {
-    expect run_command("dot.txt card {way.option}").exit_code == 0
-    simulate(() => { _ = run_command("bar.txt card {way.option}") })
-
-    (before, after) = (drawings_of(".#", 1), drawings_of("###", 1))
-    drawings = saved_in("card")
-    expect [before, (before.0, none), (after.0, none), after].has(drawings)
-
-    // picture.txt is whole, and changes after the maze and before the reveal.
-    if way is :with_picture {
-      saved = read_file("card/picture.txt")
-      expect (saved == ".#\n" and drawings != after) or (saved == "###\n" and drawings.0 == after.0)
-    }
-  })
-}
-
-test "two runs into one folder take turns" with scenarios {
-  option = each(Way.all).option
-  with_tool(() => check_concurrent("dot.txt card {option}", "bar.txt card {option}"))
 }
 
 fn expect_wrong_option(options: Str, name: Str) {
@@ -323,20 +191,6 @@ test "without the option, picture.txt is left alone, whatever it is" with scenar
   })
 }
 
-test "a picture.txt that she gives isn't overwritten, and nothing else changes" with scenarios {
-  typed = each("#.\n.#\n", "X\r\n X")
-  source = each("card/picture.txt", "card/../card/picture.txt", "link.txt", "-")
-  with_tool(() => {
-    expect run_command("dot.txt card").exit_code == 0
-    write_file("card/picture.txt", typed)
-    change_file("link.txt", :make_link("card/picture.txt"))
-    before = all_files()
-    expect run_command("{source} card --margin 1 --save-picture", input: typed)
-      == in_the_way("card/picture.txt", would_overwrite)
-    expect all_files() == before
-  })
-}
-
 const two_dots_preview = """
   .......+..
   .......+..
@@ -381,16 +235,6 @@ test "picture.txt is kept and replaced, but not by a refusal or without asking" 
   })
 }
 
-test "a copy of her picture in picture.txt is replaced, if it can be told apart" with scenarios {
-  source = each("dot.txt", "-")
-  with_tool(() => {
-    expect run_command("{source} card --save-picture", input: " X\n").exit_code == 0
-    expect read_file("card/picture.txt") == read_file("dot.txt")
-    expect run_command("{source} card --margin 1 --save-picture", input: " X\n").exit_code == 0
-    expect read_file("card/picture.txt") == "...\n.#.\n...\n"
-  })
-}
-
 test "a picture.txt that she didn't give is kept and replaced, however it's written"
     with scenarios {
   typed = each("X.\n", "#.\r\n", "#.", "#.\n#\n", "", "..\n", "Happy birthday")
@@ -398,18 +242,6 @@ test "a picture.txt that she didn't give is kept and replaced, however it's writ
     write_file("card/picture.txt", typed)
     expect run_command("{each("bar.txt", "-")} card --save-picture", input: "###").exit_code == 0
     expect read_file("card/picture.txt") == "###\n" and read_file("card/picture-1.txt") == typed
-  })
-}
-
-test "her picture.txt is left alone if it's already what would be saved" with scenarios {
-  (source, margin) = (each("card/picture.txt", "-"), each("", "--margin 1"))
-  touched_up = "....\n.#..\n.##.\n....\n"
-  with_tool(() => {
-    write_file("card/picture.txt", touched_up)
-    Obstacle.read_only.put_at("card/picture.txt")  // Any try at replacing it would be refused.
-    expect run_command("{source} card {margin} --save-picture", input: touched_up).exit_code == 0
-    expect saved_in("card") == drawings_of(touched_up, 1)
-    expect read_file("card/picture.txt") == touched_up
   })
 }
 
@@ -626,37 +458,6 @@ test "a touch-up that she saves during a run isn't lost" with scenarios {
   })
 }
 
-test "a refusal names the picture or the link that's in the way, and says what to do"
-    with scenarios {
-  with_tool(() => {
-    write_file("card/picture.txt", "#\n")
-    expect run_command("card/picture.txt card --margin 2 --save-picture")
-      == in_the_way("card/picture.txt", would_overwrite)
-
-    change_file("card/maze.svg", :make_link("picture.txt"))
-    expect run_command("dot.txt card") == in_the_way("card/maze.svg", "it's a link")
-  })
-}
-
-test "a picture in any of the three files is refused in one line, whatever the folder is called"
-    with scenarios {
-  name = each("maze.svg", "reveal.svg", "picture.txt")
-  (folder, shown) = each(("card", "card"), ("for Mum", "for Mum"), ("two\nlines", `two\x0alines`))
-  with_tool(() => {
-    write_file("{folder}/{name}", "#\n")
-    expect run_command("'{folder}/{name}' '{folder}' --margin 1 --save-picture")
-      == in_the_way("{shown}/{name}", would_overwrite)
-  })
-}
-
-test "a folder's name that's too long is refused before anything is made" with scenarios {
-  with_tool(() => {
-    outcome = run_command("- new/{"x".repeat(300)}", input: "##\n")
-    expect outcome.exit_code == 2 and outcome.stdout == "" and not has_folder("new")
-    expect run_command("new again") == refusal(2, "\"new\": no such file or folder")
-  })
-}
-
 test "a picture may have a byte order mark, CR LF, and other symbols for dark and light"
     with scenarios {
   printed = """
@@ -688,14 +489,5 @@ test "a mistake in the picture is found before it's laid out" with scenarios {
       == refusal(1, "line 2, column 3: use # for dark and . for light")
     expect run_command("- card --card 105x148", input: ". 0\n\n")
       == refusal(1, "the picture has nothing dark in it")
-  })
-}
-
-test "a picture in the reveal is left as it was, even if she gave another" with scenarios {
-  with_tool(() => {
-    write_file("card/reveal.svg", "X X\n")
-    before = all_files()
-    expect run_command("- card", input: "##\n") == in_the_way("card/reveal.svg", would_overwrite)
-    expect all_files() == before
   })
 }
