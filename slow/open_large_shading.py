@@ -9,5 +9,6 @@ from pathlib import Path
 
 sys.path.insert(0, str(Path(__file__).resolve().parent.parent / "test"))
 import open_large
+from helpers.pictures import chessboard
 
-open_large.check(ctypes.CDLL("librsvg-2.so.2"), open_large.chessboard(800))
+open_large.check(ctypes.CDLL("librsvg-2.so.2"), chessboard(800))

@@ -7,19 +7,20 @@ import os
 import random
 import subprocess
 
+from helpers import program
+
 PARTS = [b"a", b"", b".", b"..", b"x" * 255, b"x" * 256, b"x" * 300]
 PARTS += [letter * count for letter in ["█".encode(), b"\xff"] for count in [85, 86, 255, 256]]
 
 
 def is_saved(path):
-    command = [os.environ["PROGRAM"], "-", path]
-    outcome = subprocess.run(command, input=b"##\n", capture_output=True)
+    outcome = program.run(["-", path], "##\n")
     story = f"names of {[len(name) for name in path.split(b'/')]} bytes: exit {outcome.returncode}"
     if outcome.returncode == 0:
         assert sorted(os.listdir(path)) == [b"maze.svg", b"reveal.svg"], story
         subprocess.run(["rm", "-r", "new"], check=True)
     else:
-        assert (outcome.returncode, outcome.stdout) == (2, b""), story
+        assert (outcome.returncode, outcome.stdout) == (2, ""), story
     assert os.listdir() == [], f"{story}, and left {os.listdir()}"
     return outcome.returncode == 0
 

@@ -5,18 +5,18 @@ A network drive may accept a write and refuse the sync. The simulated disk never
 strace supplies the error here.
 """
 import itertools
-import os
 import re
 import shutil
 import subprocess
 from pathlib import Path
 
+from helpers import program
+
 EARLIER, LATER = ".#.\n###\n", "#.#\n#.#\n###\n"
 
 
 def run(picture, options, tracer=()):
-    command = [*tracer, os.environ["PROGRAM"], "-", "card", *options]
-    outcome = subprocess.run(command, input=picture, capture_output=True, text=True)
+    outcome = program.run(["-", "card", *options], picture, tracer)
 
     # A development build also logs each kind of call that failed. A release doesn't.
     outcome.stderr = re.sub(r"Disk\.\w+ failed: full \(said once an hour\)\n", "", outcome.stderr)
@@ -72,8 +72,7 @@ def check_all_or_nothing(options, call):
 
 def main():
     if not shutil.which("strace") or subprocess.run(["strace", "-o", "trace", "true"]).returncode:
-        Path(os.environ["SKIP_FILE"]).write_text("strace doesn't run here")
-        return
+        program.skip("strace doesn't run here")
 
     for name in "maze.svg", "reveal.svg", "picture.txt", "picture-1.txt":
         check_new_file_is_not_synced(name)

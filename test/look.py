@@ -10,7 +10,7 @@ import re
 import xml.etree.ElementTree as ElementTree
 from collections import Counter, namedtuple
 
-import solve
+from helpers import pictures, program, solver
 
 STYLE = {"fill", "stroke", "stroke-width", "stroke-linecap", "stroke-linejoin"}
 ATTRIBUTES = {
@@ -146,7 +146,7 @@ def check_page(card, columns, rows):
 def check_walls(card, ways):
     """A wall is at least 0.1 of a cell thick, and a passage is clear for 0.7 of its width."""
     for cell, open_to in ways.items():
-        for dx, dy in solve.STEPS:
+        for dx, dy in solver.STEPS:
             outward = complex(dx, dy)
             edge = middle(cell) + outward / 2
             if (cell[0] + dx, cell[1] + dy) in open_to:
@@ -198,8 +198,8 @@ def check_shading(maze, reveal, dark, route, background):
 
 def look(rows, seed):
     """Checks one picture's two drawings, and returns the kinds of arrow that they have."""
-    route, background, ways = solve.check(rows, seed)
-    maze, reveal = Card("card/maze.svg"), Card("card/reveal.svg")
+    route, background, ways = solver.check(rows, seed)
+    maze, reveal = map(Card, program.DRAWINGS)
     dark = {(x, y) for x, y in ways if rows[y // 2][x // 2] == "#"}
     gaps = [(cell, way) for cell in ways for way in ways[cell] if way not in ways]
     doors = [(cell, middle(way) - middle(cell)) for cell, way in gaps]
@@ -219,7 +219,7 @@ def main():
     for dot in [".#./.../...", ".../..#/...", ".../.../.#.", ".../#../..."]:
         kinds.update(look(dot.split("/"), 1))
     for seed in range(20):
-        kinds.update(look(solve.noise(random.randint(1, 7), random.randint(1, 5), 0.4), seed))
+        kinds.update(look(pictures.noise(random.randint(1, 7), random.randint(1, 5), 0.4), seed))
     assert len(kinds) == 8, "some side has had no entrance, or no exit"
 
 

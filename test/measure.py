@@ -14,9 +14,8 @@ import xml.etree.ElementTree as ElementTree
 from fractions import Fraction
 
 import look
-import solve
-
-FILES = "card/maze.svg", "card/reveal.svg"
+from helpers import pictures, solver
+from helpers.program import DRAWINGS, make_card
 
 
 def trim(rows):
@@ -42,13 +41,13 @@ def last(numbers, holds):
 
 
 def read_files():
-    return [open(file).read() for file in FILES]
+    return [open(file).read() for file in DRAWINGS]
 
 
 def check_saving(typed, seed, options, rows):
     """Repeats the last run with --save-picture, and returns what it prints."""
     drawings = read_files()
-    outcome = solve.run(typed, seed, [*options, "--save-picture"])
+    outcome = make_card(typed, seed, [*options, "--save-picture"])
     outcome.check_returncode()
     assert read_files() == drawings
     with open("card/picture.txt", newline="") as file:
@@ -84,7 +83,7 @@ def check_card(typed, size, min_cell, margin, seed=1):
     """Returns whether the picture fits."""
     shutil.rmtree("card", ignore_errors=True)
     options = ["--card", "{}x{}".format(*size), "--min-cell", min_cell, "--margin", str(margin)]
-    outcome = solve.run(typed, seed, options)
+    outcome = make_card(typed, seed, options)
     picture, min_cell = trim(typed), Fraction(min_cell)
     spans = len(picture[0]), len(picture)
 
@@ -106,31 +105,32 @@ def check_card(typed, size, min_cell, margin, seed=1):
     cell = last(itertools.count(min_cell, Fraction(1, 10)), lambda cell: both_fit(scale, cell))
     pixels = [last(itertools.count(), lambda count: fits(side, count, cell)) for side in size]
     rows = place(picture, scale, *pixels)
-    shapes = [measure(file, size, cell, rows) for file in FILES]
+    shapes = [measure(file, size, cell, rows) for file in DRAWINGS]
     assert check_saving(typed, seed, options, rows) == outcome.stdout
 
     line = f"Card: {size[0]} by {size[1]} mm, cells {float(cell):.1f} mm, picture scale {scale}\n"
-    by_hand = solve.run(rows, seed).stdout
+    by_hand = make_card(rows, seed).stdout
     assert outcome.stdout == by_hand.replace(" cells\n", " cells\n" + line)
-    assert shapes == [look.Card(file).shapes[1:] for file in FILES]
-    solve.check(rows, seed)
+    assert shapes == [look.Card(file).shapes[1:] for file in DRAWINGS]
+    solver.check(rows, seed)
     return True
 
 
 def check_margin(typed, margin, seed):
-    outcome = solve.run(typed, seed, ["--margin", str(margin)])
+    outcome = make_card(typed, seed, ["--margin", str(margin)])
     outcome.check_returncode()
     saved, picture = read_files(), trim(typed)
     rows = place(picture, 1, len(picture[0]) + 2 * margin, len(picture) + 2 * margin)
     assert check_saving(typed, seed, ["--margin", str(margin)], rows) == outcome.stdout
-    assert (outcome.stdout, saved) == (solve.run(rows, seed).stdout, read_files())
+    assert (outcome.stdout, saved) == (make_card(rows, seed).stdout, read_files())
 
 
 def main():
     random.seed(1)
     fitted = []
     for seed in range(60):
-        typed = solve.noise(random.randint(1, 12), random.randint(1, 12), random.uniform(0.05, 0.6))
+        width, height = random.randint(1, 12), random.randint(1, 12)
+        typed = pictures.noise(width, height, random.uniform(0.05, 0.6))
         size = random.randint(20, 150), random.randint(20, 150)
         margin = random.randint(0, 3)
         fitted.append(check_card(typed, size, str(random.randint(10, 40) / 10), margin, seed))
@@ -146,9 +146,9 @@ def main():
 
     # The largest maze that a card can have.
     options = "--card 1000x1000 --min-cell 1 --margin 100 --save-picture".split()
-    outcome = solve.run(solve.ring(25), 1, options)
+    outcome = make_card(pictures.ring(25), 1, options)
     assert "Maze: 986 by 986 cells\nCard: 1000 by 1000 mm, cells 1.0 mm" in outcome.stdout
-    for file in FILES:
+    for file in DRAWINGS:
         measure(file, (1000, 1000), 1, ["." * 493] * 493)
     assert [len(line) for line in open("card/picture.txt")] == [494] * 493
 

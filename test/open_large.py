@@ -6,11 +6,10 @@ since that's what comes last in the file.
 """
 import ctypes
 import itertools
-import os
 import re
-from pathlib import Path
 
-import solve
+from helpers import program, solver
+from helpers.pictures import chessboard
 
 CORNER, CELL = 12, 16  # how many cells are painted each way, and the pixels for each
 MARGIN = 3
@@ -50,33 +49,28 @@ def paint_corner(rsvg, file, size):
     return lambda x, y: pixels[int((y - first) * CELL) * side + int((x - first) * CELL)]
 
 
-def joined(paths, name):
-    """The data of every path whose id begins with that name."""
-    return "".join(data for id, data in paths.items() if (id or "").startswith(name))
-
-
 def length(data):
     return sum(map(int, re.findall(r"M\d+ \d+[hv](\d+)", data)))
 
 
 def check(rsvg, rows):
-    outcome = solve.run(rows, 1)
+    outcome = program.make_card(rows, 1)
     outcome.check_returncode()
     preview, size = outcome.stdout.split("\n\n")[0], 2 * len(rows)
-    maze, reveal = solve.path_data("card/maze.svg"), solve.path_data("card/reveal.svg")
+    maze, reveal = map(solver.path_data, program.DRAWINGS)
 
     # No wall or shading is missing. A passage leads to each cell but one, and there are two doors.
-    data = joined(maze, "walls")
-    assert data == joined(reveal, "walls")
+    data = maze["walls"]
+    assert data == reveal["walls"]
     assert length(data) == 2 * size * (size + 1) - (size * size - 1) - 2
-    assert length(joined(reveal, "dark")) == preview.count("#")
-    assert length(joined(reveal, "borrowed")) == preview.count("+")
+    assert length(reveal["dark"]) == preview.count("#")
+    assert length(reveal["borrowed"]) == preview.count("+")
 
     marks = preview.split("\n")
     parts = re.finditer(r"M(\d+) (\d+)(h|v)\d+", data)
     near = [part[0] for part in parts if int(part[2 if part[3] == "h" else 1]) >= size - CORNER]
-    walls = solve.read_walls("".join(near))
-    for file, shades in ("card/maze.svg", {}), ("card/reveal.svg", SHADES):
+    walls = solver.read_walls("".join(near))
+    for file, shades in (program.MAZE, {}), (program.REVEAL, SHADES):
         color_at = paint_corner(rsvg, file, size)
         for x, y in itertools.product(range(size - CORNER, size), repeat=2):
             assert color_at(x + 0.5, y + 0.5) == shades.get(marks[y][x], PAPER)
@@ -84,16 +78,11 @@ def check(rsvg, rows):
             assert (color_at(x + 0.5, y) == INK) == (((x, y - 1), (x, y)) in walls)
 
 
-def chessboard(size):
-    return ["#." * (size // 2), ".#" * (size // 2)] * (size // 2)
-
-
 def main():
     try:
         rsvg = ctypes.CDLL("librsvg-2.so.2")
     except OSError:
-        Path(os.environ["SKIP_FILE"]).write_text("librsvg isn't installed")
-        return
+        program.skip("librsvg isn't installed")
 
     check(rsvg, chessboard(20))
     check(rsvg, chessboard(500))  # Only the whole reveal is over 10 MB.
