@@ -2,8 +2,8 @@
 """Runs the built program, $PROGRAM, with --card and --margin, and measures what it would print.
 
 Each picture is also laid out here, by trying every size, and typed in with no options. The card has
-to have that very maze, which solve.py solves, in the shapes that look.py judges. That
-picture is also what --save-picture has to save.
+to have that very maze, which is solved, in the shapes that look.py judges. That picture is also
+what --save-picture has to save.
 """
 import itertools
 import os
@@ -13,9 +13,9 @@ import shutil
 import xml.etree.ElementTree as ElementTree
 from fractions import Fraction
 
-import look
 from helpers import pictures, solver
 from helpers.program import DRAWINGS, make_card
+from helpers.shapes import read_shapes
 
 
 def trim(rows):
@@ -44,6 +44,11 @@ def read_files():
     return [open(file).read() for file in DRAWINGS]
 
 
+def ink_of(file):
+    _paper, *ink = read_shapes(ElementTree.parse(file).getroot())
+    return ink
+
+
 def check_saving(typed, seed, options, rows):
     """Repeats the last run with --save-picture, and returns what it prints."""
     drawings = read_files()
@@ -55,7 +60,7 @@ def check_saving(typed, seed, options, rows):
     return outcome.stdout
 
 
-def measure(file, size, cell, rows):
+def measure(file, size, cell, pixels):
     """Checks where a card's ink falls, in millimetres, and returns its shapes in cells."""
     root = ElementTree.parse(file).getroot()
     width, height = size
@@ -67,9 +72,9 @@ def measure(file, size, cell, rows):
     placing = re.fullmatch(r"translate\((\S+) (\S+)\) scale\((\S+)\)", group.attrib.pop("transform"))
     left, top, scale = map(Fraction, placing.groups())
     assert scale == cell
-    assert (2 * left + 2 * len(rows[0]) * cell, 2 * top + 2 * len(rows) * cell) == size
+    assert (2 * left + 2 * pixels[0] * cell, 2 * top + 2 * pixels[1] * cell) == size
 
-    shapes = list(look.read_shapes(group, {"fill": "#000", "stroke": "none", "stroke-width": 1}))
+    shapes = list(read_shapes(group))
     corner, cell = complex(left, top), float(cell)
     for shape in shapes:
         clear = 5 + (shape.thickness / 2 * cell if shape.stroke else 0)
@@ -105,13 +110,13 @@ def check_card(typed, size, min_cell, margin, seed=1):
     cell = last(itertools.count(min_cell, Fraction(1, 10)), lambda cell: both_fit(scale, cell))
     pixels = [last(itertools.count(), lambda count: fits(side, count, cell)) for side in size]
     rows = place(picture, scale, *pixels)
-    shapes = [measure(file, size, cell, rows) for file in DRAWINGS]
+    shapes = [measure(file, size, cell, pixels) for file in DRAWINGS]
     assert check_saving(typed, seed, options, rows) == outcome.stdout
 
     line = f"Card: {size[0]} by {size[1]} mm, cells {float(cell):.1f} mm, picture scale {scale}\n"
     by_hand = make_card(rows, seed).stdout
     assert outcome.stdout == by_hand.replace(" cells\n", " cells\n" + line)
-    assert shapes == [look.Card(file).shapes[1:] for file in DRAWINGS]
+    assert shapes == [ink_of(file) for file in DRAWINGS]
     solver.check(rows, seed)
     return True
 
@@ -149,7 +154,7 @@ def main():
     outcome = make_card(pictures.ring(25), 1, options)
     assert "Maze: 986 by 986 cells\nCard: 1000 by 1000 mm, cells 1.0 mm" in outcome.stdout
     for file in DRAWINGS:
-        measure(file, (1000, 1000), 1, ["." * 493] * 493)
+        measure(file, (1000, 1000), 1, (493, 493))
     assert [len(line) for line in open("card/picture.txt")] == [494] * 493
 
 
