@@ -1,4 +1,4 @@
-// The picture that she gives is never overwritten. test/keep_picture.sh tries it from a real shell.
+// The picture that she gives is never overwritten. test/in_the_way.sh tries it from a real shell.
 import server/scenarios { read_file, run_command, write_file }
 import ./tool {
   Obstacle, all_files, change_file, drawings_of, in_the_way, saved_in, with_tool, would_overwrite,
