@@ -1,20 +1,16 @@
-// Draws the maze and its reveal. One unit of the drawing is one cell.
+// Draws the maze and its reveal. The walls, the shading and the arrows are measured in cells. So is
+// a plain page, but a card's page is in millimeters, and scales them to fit.
 import markup
 import ./card { Card, Layout }
 import ./grid { Grid, Side }
+import ./librsvg
 import ./maze { Maze }
 import ./preview { Mark, Preview }
 
-const margin = 3  // room for the arrows, if there's no card
+const arrow_room = 3  // cells on each side of the maze, if there's no card
 const pixels_per_cell = 16
 const arrow_in = "M2 0H0.8m0.4 -0.35l-0.4 0.35l0.4 0.35"
 const arrow_out = "M0.8 0H2m-0.4 -0.35l0.4 0.35l-0.4 0.35"
-
-// libxml2, which librsvg uses, gives up once it's holding 10 MB of a file. It's sure to let go of
-// what it has read only in text that's longer than one of its reads, which are of 4,000 bytes. So a
-// large drawing has its paths cut into pieces, with a line of spaces between them.
-const longest_stretch = 9_900_000
-const pause_size = 10_000
 
 // A layout keeps only a maze of its own size in the middle of the card, and off the edges.
 pub spec fn is_laid_out_for(layout: Layout?, maze: Maze) -> Bool {
@@ -33,16 +29,19 @@ pub fn draw_maze(maze: Maze, layout: Layout? = none) -> Text {
 pub fn draw_reveal(maze: Maze, preview: Preview, layout: Layout? = none) -> Text {
   proved require is_laid_out_for(layout, maze)
 
-  shading: Html = """
-    {shading_paths(preview, :dark, "#e8506e")}{shading_paths(preview, :borrowed, "#f9ccd5")}
-    """
+  shading = Html.join([
+    paths("dark", :fill("#e8506e"), shade(preview, :dark)),
+    paths("borrowed", :fill("#f9ccd5"), shade(preview, :borrowed)),
+  ])
+
   page(maze, layout, "Maze, solved", shading)
 }
 
 fn page(maze: Maze, layout: Layout?, title: Str, shading: Html) -> Text {
+  wall_paths = paths("walls", :stroke(width: "0.18"), walls(maze))
   ink: Html = """
     {shading}<g fill="none" stroke="#2b2233" stroke-linecap="round" stroke-linejoin="round">
-    {wall_paths(maze)}{arrow(maze.grid, maze.route.cells[0], maze.route.entrance, arrow_in)}
+    {wall_paths}{arrow(maze.grid, maze.route.cells[0], maze.route.entrance, arrow_in)}
     {arrow(maze.grid, maze.route.last_cell(), maze.route.exit, arrow_out)}
     </g>
     """
@@ -51,65 +50,18 @@ fn page(maze: Maze, layout: Layout?, title: Str, shading: Html) -> Text {
     none => plain_page(maze.grid, title, ink)
   }
 
-  with_pauses(drawing.xml(), longest_stretch)
-}
-
-// Puts a pause before each line that would take the text since the last one over the limit.
-fn with_pauses(xml: Str, limit: Int) -> Text {
-  var paused = "", stretch = 0
-  for line in xml.lines() {
-    if stretch + line.size > limit {
-      paused.add("{" ".repeat(pause_size)}\n")
-      stretch = 0
-    }
-
-    paused.add("{line}\n")
-    stretch += line.size + 1
-  }
-
-  paused
-}
-
-// Cuts a path's data between its shapes, and gives each piece an id: walls, walls-2 and so on.
-fn pieces(name: Str, data: Str, limit: Size) -> List<(Text, Str)> {
-  var found = List<(Text, Str)>(), rest = data
-  loop {
-    id = if found.is_empty() { name } else { "{name}-{found.size + 1}" }
-    end = if rest.size <= limit { rest.size } else { start_of_last_shape(rest[..limit + 1]) }
-    found.push((id, rest[..end]))
-    rest = rest[end..]
-    if rest.is_empty() { return found }
-  }
-}
-
-fn start_of_last_shape(data: Str) -> Int {
-  (data[1..].find_last('M') else panic("a shape is longer than a piece")) + 1
-}
-
-fn wall_paths(maze: Maze) -> Html {
-  data = walls(maze)
-  Html.join(pieces("walls", data, longest_stretch).map(((id, piece)) => """
-    <path id="{id}" stroke-width="0.18" d="{piece}"/>
-
-    """))
-}
-
-fn shading_paths(preview: Preview, mark: Mark, color: Str) -> Html {
-  data = shade(preview, mark)
-  Html.join(pieces(mark.name, data, longest_stretch).map(((id, piece)) => """
-    <path id="{id}" fill="{color}" d="{piece}"/>
-
-    """))
+  librsvg.with_pauses(drawing.xml())
 }
 
 fn plain_page(grid: Grid, title: Str, ink: Html) -> Html {
-  width = grid.width + 2 * margin
-  height = grid.height + 2 * margin
+  width = grid.width + 2 * arrow_room
+  height = grid.height + 2 * arrow_room
+  start = -arrow_room
   """
-    <svg xmlns="http://www.w3.org/2000/svg" viewBox="{-margin} {-margin} {width} {height}"
+    <svg xmlns="http://www.w3.org/2000/svg" viewBox="{start} {start} {width} {height}"
       width="{width * pixels_per_cell}" height="{height * pixels_per_cell}">
     <title>{title}</title>
-    <rect x="{-margin}" y="{-margin}" width="{width}" height="{height}" fill="#fff"/>
+    <rect x="{start}" y="{start}" width="{width}" height="{height}" fill="#fff"/>
     {ink}
     </svg>
 
@@ -131,6 +83,16 @@ fn card_page(layout: Layout, title: Str, ink: Html) -> Html {
     </svg>
 
     """
+}
+
+type Paint = stroke(width: Str) | fill(color: Str)
+
+// There's one path, on a line of its own, unless the data is too long for librsvg.
+fn paths(name: Str, paint: Paint, data: Str) -> Html {
+  Html.join(librsvg.pieces(name, data).map(((id, piece)) => match paint {
+    :stroke(width) => "<path id=\"{id}\" stroke-width=\"{width}\" d=\"{piece}\"/>\n"
+    :fill(color) => "<path id=\"{id}\" fill=\"{color}\" d=\"{piece}\"/>\n"
+  }))
 }
 
 // Places a shape that's drawn for an east door, with the middle of the door's cell as its origin.

@@ -114,24 +114,3 @@ test "on a card, the same shapes are scaled to the cell and moved to the middle"
 
     """
 }
-
-test "a long path is cut between its shapes, and loses none" (noise: Noise) {
-  (data, limit) = (walls(design.make(noise.picture(), noise.seed)), each(9, 10, 50, 1000))
-  cut = pieces("walls", data, limit)
-  expect cut.map(((_, piece)) => piece).join("") == data
-  expect cut.all(((_, piece)) => piece.starts_with("M") and piece.size <= limit)
-}
-
-test "a path that fits is one piece, even if it's empty, and each piece has an id of its own" {
-  expect pieces("dark", "", 12) == [("dark", "")]
-  expect pieces("walls", "M0 0h4M2 1h1", 12) == [("walls", "M0 0h4M2 1h1")]
-  expect pieces("walls", "M0 0h4M2 1h1M0 2h2", 11).map(((id, _)) => id)
-    == ["walls", "walls-2", "walls-3"]
-}
-
-test "pauses leave no long stretch, and change nothing else" (noise: Noise) {
-  (drawing, limit) = (draw_maze(design.make(noise.picture(), noise.seed)), each(100, 300, 1000))
-  stretches = with_pauses(drawing, limit).split_text("{" ".repeat(pause_size)}\n").list()
-  expect stretches.join("") == drawing
-  expect stretches.all(stretch => stretch.size <= limit + 1 or stretch.lines().size == 1)
-}
