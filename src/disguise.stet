@@ -79,38 +79,50 @@ fn closest_attempt(bare: Maze, style: Style, edit rng: Rng) -> Attempt {
 type Digger { maze: Maze, is_on_route: List<Bool>, aim: F64, style: Style, tally: Turns = Turns {} }
 
 // The growing end of a false passage.
-data Tip { behind: Int, here: Int }
+data Tip { previous: Int, here: Int }
 
 fn Digger.dig_all(edit self, edit rng: Rng) {
-  // The first passages grow side by side. One alone would wrap itself around the route, which
-  // would outline the picture and leave the solver with hardly a fork. But they'd cut lanes short.
+  var starts = if @style != :lanes { @dig_first_passages(edit rng) } else { [] }
+  starts.extend(@maze.route.cells)
+
+  var put_off = Deque<Int>()
+  @dig_from(starts, edit put_off, edit rng)
+  @dig_refused_steps(put_off, edit rng)
+}
+
+// Grows passages side by side from the route, and returns their cells. One alone would wrap itself
+// around the route, which would outline the picture and leave the solver with hardly a fork.
+fn Digger.dig_first_passages(edit self, edit rng: Rng) -> List<Int> {
   var tips = List<Tip>()
-  if @style != :lanes {
-    for cell in copy @maze.route.cells {
-      if rng.chance(fork_chance) and @branch(cell, edit rng) is some(tip) { tips.push(tip) }
-    }
+  for cell in copy @maze.route.cells {
+    if rng.chance(fork_chance) and @branch(cell, edit rng) is some(tip) { tips.push(tip) }
   }
 
-  // Whatever they leave is filled by one passage at a time, from any cell that's been dug.
-  var starts = @grow(tips, edit rng), put_off = Deque<Int>()
-  starts.extend(@maze.route.cells)
-  loop {
-    if starts.size > 0 {
-      place = rng.below(starts.size)
-      if @branch(starts[place], edit rng) is some(tip) {
-        starts.extend(@grow([tip], edit rng))
-      } else {
-        start = starts.swap_remove(place)
-        if @style.ends_early { put_off.push_back(start) }
-      }
+  @grow(tips, edit rng)
+}
+
+// Digs one passage at a time, from these cells and then from its own, until the style allows no
+// more. A cell that it may have refused a step from is put off.
+fn Digger.dig_from(edit self, take starts: List<Int>, edit put_off: Deque<Int>, edit rng: Rng) {
+  while starts.size > 0 {
+    place = rng.below(starts.size)
+    if @branch(starts[place], edit rng) is some(tip) {
+      starts.extend(@grow([tip], edit rng))
     } else {
-      // Every cell has to be dug in the end, even by a step that the style has refused. The
-      // oldest go first, since newer ones would cut across them and force yet more turns.
-      start = put_off.pop_front() else return
-      first = rng.choice(@undug_around(start)) else continue
-      tip = @fork(start, first)
-      starts = @grow([tip], edit rng) + [start]
+      start = starts.swap_remove(place)
+      if @style.ends_early { put_off.push_back(start) }
     }
+  }
+}
+
+// Every cell has to be dug in the end, even by a step that the style has refused. The oldest go
+// first, since newer ones would cut across them and force yet more turns.
+fn Digger.dig_refused_steps(edit self, take put_off: Deque<Int>, edit rng: Rng) {
+  while put_off.pop_front() is some(start) {
+    first = rng.choice(@undug_around(start)) else continue
+    tip = @fork(start, first)
+    starts = @grow([tip], edit rng) + [start]
+    @dig_from(starts, edit put_off, edit rng)
   }
 }
 
@@ -124,7 +136,7 @@ fn Digger.fork(edit self, start: Int, first: Int) -> Tip {
   // Long passages have too few forks to steer by.
   if @style.ends_early and not @is_on_route[start] { @tally.add(@would_turn(start, first)) }
   @maze.dig(start, first)
-  Tip { behind: start, here: first }
+  Tip { previous: start, here: first }
 }
 
 // Lets passages take a step each in turn until all have ended, and returns their cells.
@@ -142,11 +154,11 @@ fn Digger.grow(edit self, tips: [Tip], edit rng: Rng) -> List<Int> {
 // Digs a passage one cell further, or returns none if it ends here.
 fn Digger.advance(edit self, tip: Tip, edit rng: Rng) -> Tip? {
   choices = @choices(tip.here)
-  weights = choices.map(next => @weight(next, is_turn(tip.behind, tip.here, next)))
+  weights = choices.map(next => @weight(next, is_turn(tip.previous, tip.here, next)))
   next = choices[try rng.weighted(weights)]
-  @tally.add(is_turn(tip.behind, tip.here, next))
+  @tally.add(is_turn(tip.previous, tip.here, next))
   @maze.dig(tip.here, next)
-  Tip { behind: tip.here, here: next }
+  Tip { previous: tip.here, here: next }
 }
 
 fn Digger.weight(self, next: Int, would_turn: Bool) -> F64 {
@@ -196,8 +208,8 @@ fn Digger.lane_length(self, cell: Int, side: Side) -> Int {
 }
 
 fn Digger.would_turn(self, cell: Int, next: Int) -> Bool {
-  behind = @maze.before(cell) else panic("a false passage leads back to the route")
-  is_turn(behind, cell, next)
+  previous = @maze.before(cell) else panic("a false passage leads back to the route")
+  is_turn(previous, cell, next)
 }
 
 fn Digger.undug_around(self, cell: Int) -> List<Int> {
