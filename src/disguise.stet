@@ -29,13 +29,15 @@ const slack_turns = 1.0
 const sight = 64
 
 // Ways to dig, in the order that they're tried. Long passages hide the route best, but the walls
-// that they run into can force too many turns on them, or too few. A style that ends early stops a
-// passage where its only way on would lead further from the aim.
-table Style | ends_early: Bool {
-  free      | false
-  strict    | true
-  exact     | true   // has no slack, for pockets with so few steps that each turn counts
-  lanes     | false  // runs the length of a narrow background, where crossing it turns too often
+// that they run into can force too many turns on them, or too few.
+// - `side_by_side`: the first passages grow together. Those would cut lanes short.
+// - `ends_early`: a passage stops where its only way on would lead further from the aim.
+// - `steps`: gives the cells that a passage may enter next.
+table Style | side_by_side: Bool | ends_early: Bool | steps: fn(Digger, Int) -> List<Int> {
+  free      | true               | false            | Digger.undug_around
+  strict    | true               | true             | Digger.steps_within_slack
+  exact     | true               | true             | Digger.steps_nearest_aim
+  lanes     | false              | false            | Digger.steps_along_lane
 }
 
 // Digs every cell that's off the route, in the first style that turns about as often as it does.
@@ -81,8 +83,9 @@ type Digger { maze: Maze, is_on_route: List<Bool>, aim: F64, style: Style, tally
 // The growing end of a false passage.
 data Tip { previous: Int, here: Int }
 
+// The stages and `branch` are inline, since calling them costs several percent of a run.
 fn Digger.dig_all(edit self, edit rng: Rng) {
-  var starts = if @style != :lanes { @dig_first_passages(edit rng) } else { [] }
+  var starts = if @style.side_by_side { @dig_first_passages(edit rng) } else { [] }
   starts.extend(@maze.route.cells)
 
   var put_off = Deque<Int>()
@@ -92,7 +95,7 @@ fn Digger.dig_all(edit self, edit rng: Rng) {
 
 // Grows passages side by side from the route, and returns their cells. One alone would wrap itself
 // around the route, which would outline the picture and leave the solver with hardly a fork.
-fn Digger.dig_first_passages(edit self, edit rng: Rng) -> List<Int> {
+inline fn Digger.dig_first_passages(edit self, edit rng: Rng) -> List<Int> {
   var tips = List<Tip>()
   for cell in copy @maze.route.cells {
     if rng.chance(fork_chance) and @branch(cell, edit rng) is some(tip) { tips.push(tip) }
@@ -103,7 +106,12 @@ fn Digger.dig_first_passages(edit self, edit rng: Rng) -> List<Int> {
 
 // Digs one passage at a time, from these cells and then from its own, until the style allows no
 // more. A cell that it may have refused a step from is put off.
-fn Digger.dig_from(edit self, take starts: List<Int>, edit put_off: Deque<Int>, edit rng: Rng) {
+inline fn Digger.dig_from(
+  edit self,
+  take starts: List<Int>,
+  edit put_off: Deque<Int>,
+  edit rng: Rng,
+) {
   while starts.size > 0 {
     place = rng.below(starts.size)
     if @branch(starts[place], edit rng) is some(tip) {
@@ -117,7 +125,7 @@ fn Digger.dig_from(edit self, take starts: List<Int>, edit put_off: Deque<Int>, 
 
 // Every cell has to be dug in the end, even by a step that the style has refused. The oldest go
 // first, since newer ones would cut across them and force yet more turns.
-fn Digger.dig_refused_steps(edit self, take put_off: Deque<Int>, edit rng: Rng) {
+inline fn Digger.dig_refused_steps(edit self, take put_off: Deque<Int>, edit rng: Rng) {
   while put_off.pop_front() is some(start) {
     first = rng.choice(@undug_around(start)) else continue
     tip = @fork(start, first)
@@ -127,7 +135,7 @@ fn Digger.dig_refused_steps(edit self, take put_off: Deque<Int>, edit rng: Rng) 
 }
 
 // Begins a passage from a dug cell, if there's a step to take.
-fn Digger.branch(edit self, start: Int, edit rng: Rng) -> Tip? {
+inline fn Digger.branch(edit self, start: Int, edit rng: Rng) -> Tip? {
   first = try rng.choice(@choices(start))
   @fork(start, first)
 }
@@ -173,18 +181,27 @@ fn Digger.turns_behind(self) -> F64 { @aim * F64(@tally.steps) - F64(@tally.turn
 
 // The cells that a passage may enter next. A step off the route isn't counted, so any will do.
 fn Digger.choices(self, cell: Int) -> List<Int> {
-  around = @undug_around(cell)
-  if @is_on_route[cell] { return around }
+  if @is_on_route[cell] { @undug_around(cell) } else { (@style.steps)(self, cell) }
+}
 
+fn Digger.steps_within_slack(self, cell: Int) -> List<Int> {
   behind = @turns_behind()
-  match @style {
-    :free => around
-    :strict => around.filter(next => {
-      if @would_turn(cell, next) { behind > -slack_turns } else { behind < slack_turns }
-    })
-    :exact => around.filter(next => @would_turn(cell, next) == (behind + @aim > 0.5))
-    :lanes => if behind < slack_turns { @longest_lane(cell) } else { around }
-  }
+  @undug_around(cell).filter(next => {
+    if @would_turn(cell, next) { behind > -slack_turns } else { behind < slack_turns }
+  })
+}
+
+// This has no slack, for pockets with so few steps that each turn counts. Any step puts the
+// passages `aim` further behind, and a turn then makes up 1. So turning ends up nearer the aim just
+// when going straight would leave them over half a turn behind.
+fn Digger.steps_nearest_aim(self, cell: Int) -> List<Int> {
+  should_turn = @turns_behind() + @aim > 0.5
+  @undug_around(cell).filter(next => @would_turn(cell, next) == should_turn)
+}
+
+// Runs the length of a narrow background, where crossing it turns too often.
+fn Digger.steps_along_lane(self, cell: Int) -> List<Int> {
+  if @turns_behind() < slack_turns { @longest_lane(cell) } else { @undug_around(cell) }
 }
 
 // The first cell of the longest straight lane from here, if there's one. Straight on wins a tie.
