@@ -83,7 +83,6 @@ type Digger { maze: Maze, is_on_route: List<Bool>, aim: F64, style: Style, tally
 // The growing end of a false passage.
 data Tip { previous: Int, here: Int }
 
-// The stages and `branch` are inline, since calling them costs several percent of a run.
 fn Digger.dig_all(edit self, edit rng: Rng) {
   var starts = if @style.side_by_side { @dig_first_passages(edit rng) } else { [] }
   starts.extend(@maze.route.cells)
@@ -95,7 +94,7 @@ fn Digger.dig_all(edit self, edit rng: Rng) {
 
 // Grows passages side by side from the route, and returns their cells. One alone would wrap itself
 // around the route, which would outline the picture and leave the solver with hardly a fork.
-inline fn Digger.dig_first_passages(edit self, edit rng: Rng) -> List<Int> {
+fn Digger.dig_first_passages(edit self, edit rng: Rng) -> List<Int> {
   var tips = List<Tip>()
   for cell in copy @maze.route.cells {
     if rng.chance(fork_chance) and @branch(cell, edit rng) is some(tip) { tips.push(tip) }
@@ -106,12 +105,7 @@ inline fn Digger.dig_first_passages(edit self, edit rng: Rng) -> List<Int> {
 
 // Digs one passage at a time, from these cells and then from its own, until the style allows no
 // more. A cell that it may have refused a step from is put off.
-inline fn Digger.dig_from(
-  edit self,
-  take starts: List<Int>,
-  edit put_off: Deque<Int>,
-  edit rng: Rng,
-) {
+fn Digger.dig_from(edit self, take starts: List<Int>, edit put_off: Deque<Int>, edit rng: Rng) {
   while starts.size > 0 {
     place = rng.below(starts.size)
     if @branch(starts[place], edit rng) is some(tip) {
@@ -125,7 +119,7 @@ inline fn Digger.dig_from(
 
 // Every cell has to be dug in the end, even by a step that the style has refused. The oldest go
 // first, since newer ones would cut across them and force yet more turns.
-inline fn Digger.dig_refused_steps(edit self, take put_off: Deque<Int>, edit rng: Rng) {
+fn Digger.dig_refused_steps(edit self, take put_off: Deque<Int>, edit rng: Rng) {
   while put_off.pop_front() is some(start) {
     first = rng.choice(@undug_around(start)) else continue
     tip = @fork(start, first)
@@ -135,7 +129,7 @@ inline fn Digger.dig_refused_steps(edit self, take put_off: Deque<Int>, edit rng
 }
 
 // Begins a passage from a dug cell, if there's a step to take.
-inline fn Digger.branch(edit self, start: Int, edit rng: Rng) -> Tip? {
+fn Digger.branch(edit self, start: Int, edit rng: Rng) -> Tip? {
   first = try rng.choice(@choices(start))
   @fork(start, first)
 }
@@ -230,5 +224,10 @@ fn Digger.would_turn(self, cell: Int, next: Int) -> Bool {
 }
 
 fn Digger.undug_around(self, cell: Int) -> List<Int> {
-  Side.all.filter_map(side => @maze.grid.beside(cell, side)).filter(next => not @maze.is_dug(next))
+  var around = List<Int>()
+  for side in Side.all {
+    if @maze.grid.beside(cell, side) is some(next) and not @maze.is_dug(next) { around.push(next) }
+  }
+
+  around
 }
