@@ -117,8 +117,8 @@ inline fn with_drafts<E>(
 
 // The old reveal goes first and the new one comes last, so however a run ends, a reveal that's in
 // the folder belongs to the maze beside it. picture.txt is kept before either, since its copy needs
-// room.
-fn swap_in(folder: io.Folder, written: Drafts) {
+// room. This is inline so that the prover knows each draft's name, and needn't search for it.
+inline fn swap_in(folder: io.Folder, written: Drafts) {
   held = if written.new_picture is some(draft) {
     keep_picture_unless(folder, draft.contents)
   } else {
